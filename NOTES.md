@@ -1,0 +1,22 @@
+# Notes
+
+## Open questions about the spec
+- **Two faults show the same signs and have the same remedy. Should the caller get that remedy?**
+  The spec says that faults which can't be separated *always* lead to a specialist, so they do.
+  To give the remedy, list the two as one fault.
+- **Which wins when a path can be short or easy, but not both?** Easy does. A caller may answer
+  several easy questions to be spared one awkward check.
+- **Can a fault show a sign only sometimes?** Not here. A fault answers yes to the checks that it
+  lists, and no to all the others. List such a fault once for each way that it shows.
+- **What about a caller whose fault isn't in the table?** The cards stop once one ending is left,
+  and don't confirm it, so that caller gets the ending of a listed fault with the same answers.
+
+## Rules that must always hold
+1. Nobody is asked the same question twice.
+2. Nobody is asked for a check that their model lacks.
+3. A fault that the model's checks can tell from all the others reaches its listed remedy.
+4. A fault that they can't tell from another one leads to a specialist.
+5. Every jump goes forward, so every call ends.
+6. Easy questions come first, and nobody does an awkward check if easier ones would have settled
+   their call.
+7. No deck is saved unless the old reader has walked every fault to the right ending.

@@ -1,0 +1,62 @@
+const sample = """
+  \{"checks": [
+    \{"name": "wax", "question": "Any wax?", "difficulty": 5},
+    \{"name": "silent", "question": "Silent?", "difficulty": 1}],
+  "models": [
+    \{"name": "Pebble", "checks": ["silent", "wax"]},
+    \{"name": "Halo", "checks": ["silent"]}],
+  "faults": [
+    \{"name": "Filter", "signs": ["wax", "silent"], "remedy": "New filter."},
+    \{"name": "Battery", "signs": ["silent"], "remedy": "New battery.", "models": ["Pebble"]}]}
+  """
+
+test "each model gets its own checks and faults, in the table's order" {
+  wax = Check { question: "Any wax?", difficulty: 5 }
+  silent = Check { question: "Silent?", difficulty: 1 }
+  filter = Fault { name: "Filter", signs: Set.of(["Any wax?", "Silent?"]), remedy: "New filter." }
+  battery = Fault { name: "Battery", signs: Set.of(["Silent?"]), remedy: "New battery." }
+  expect read(sample) == [
+    Model { name: "Pebble", checks: [wax, silent], faults: [filter, battery] },
+    Model { name: "Halo", checks: [silent], faults: [filter] },
+  ]
+}
+
+fn mistake_after(before: Str, after: Str) -> Text {
+  _ = read(sample.replace(before, after)) catch e { return e.message }
+  "no mistake"
+}
+
+test "nothing is listed twice, even in another case or spacing" {
+  expect mistake_after("Silent?", "any  WAX?") == `the question "any  WAX?" is listed twice`
+  expect mistake_after(`"name": "silent"`, `"name": "wax"`) == `the check "wax" is listed twice`
+  expect mistake_after("Halo", "pebble") == `the model "pebble" is listed twice`
+  expect mistake_after("Battery", "Filter") == `the fault "Filter" is listed twice`
+}
+
+test "a misspelled name is refused" {
+  expect mistake_after(`"wax"]`, `"wux"]`) == `model "Pebble" names the unknown check "wux"`
+  expect mistake_after(`["wax"`, `["wux"`) == `fault "Filter" names the unknown check "wux"`
+  expect mistake_after(`["Pebble"]`, `["Peble"]`)
+    == `fault "Battery" names the unknown model "Peble"`
+  expect mistake_after(`"models": ["P`, `"model": ["P`)
+    == `"faults[1]": line 9: model isn't allowed here. Did you mean models?`
+}
+
+test "a fault needs a model, and so does the table" {
+  expect mistake_after(`["Pebble"]`, "[]") == `fault "Battery" has an empty list of models`
+  expect read(`{"checks": [], "models": [], "faults": []}`) fails Mistake {
+    message: "there are no models",
+  }
+}
+
+test "text that wouldn't fit on a line of the deck is refused" {
+  text = each("", " a", `a\u00a0`, `a\nYes: go to 2`, `a\rb`, `a\u0085b`, `a\u2028b`)
+  expect mistake_after(each("Any wax?", "Halo", "New filter."), text).contains("must be one line")
+}
+
+test "a damaged table is read or refused, and never panics" (position: u16, new_byte: u8?) {
+  var source = copy sample.bytes
+  at = Int(position) % source.size
+  if new_byte is some(byte) { source[at] = byte } else { source.truncate(at) }
+  _ = read(source) catch _ { return }
+}

@@ -18,3 +18,36 @@ pub fn model(checks: Str, faults: Str, name: Str = "M") -> Model {
     }),
   }
 }
+
+// A model to be generated. It has few checks, difficulties and remedies, so that they often clash.
+pub data Sketch { difficulties: [Level?; 5], faults: List<([Bool; 5], Remedy)> }
+pub type Level = Int where 1 <= it <= 3
+pub type Remedy = dry | clean | charge | refit
+
+pub const questions: List<Text> = ["a", "b", "c", "d", "e"]
+
+pub fn Sketch.model(self, name: Str = "M") -> Model {
+  var model = Model { name, checks: [], faults: [] }
+  for at, question in questions {
+    if @difficulties[at] is some(difficulty) { model.checks.push(Check { question, difficulty }) }
+  }
+
+  for number, (answers, remedy) in @faults {
+    model.faults.push(Fault {
+      name: "fault {number}",
+      signs: signs_of(answers),
+      remedy: remedy.name,
+    })
+  }
+
+  model
+}
+
+pub fn signs_of(answers: [Bool; 5]) -> Signs {
+  var shown = Set<Text>()
+  for at, question in questions {
+    if answers[at] { _ = shown.add(question) }
+  }
+
+  shown
+}

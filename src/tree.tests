@@ -1,0 +1,67 @@
+import ./models { Signs }
+import ./samples { Sketch, model, signs_of }
+
+// Writes a question as `a(if yes, if no)`.
+fn Tree.outline(self) -> Text {
+  match self {
+    :end(:remedy(remedy)) => remedy
+    :end(:specialist) => "specialist"
+    :ask(check, yes, no) => "{check.question}({yes.outline()}, {no.outline()})"
+  }
+}
+
+fn outline(checks: Str, faults: Str) -> Text { for_model(model(checks, faults)).outline() }
+
+test "two easy questions are preferred to an awkward one" {
+  expect outline("h5 a1 b1", "hab:x a:y b:y") == "a(b(x, y), y)"
+}
+
+test "only the callers who need an awkward check get it" {
+  expect outline("h5 a1", "ah:x a:y h:z") == "a(h(x, y), z)"
+}
+
+test "among equally easy questions, the one that tells the most comes first" {
+  expect outline("a1 b1 c1", "ab:w b:x c:y -:z") == "b(a(w, x), c(y, z))"
+  expect outline("a1 b1", "ab:x b:x a:y -:y") == "b(x, y)"
+}
+
+test "a question whose answer changes nothing is left out" {
+  expect outline("a1 h5", "ah:x a:y h:x -:y") == "h(x, y)"
+  expect outline("a1 b2", "ab:x a:y") == "b(x, y)"
+}
+
+test "a model with no faults, one fault or no checks needs no questions" {
+  expect outline("a1", "") == "specialist"
+  expect outline("a1", "a:x") == "x"
+  expect outline("", "a:x b:y") == "specialist"
+}
+
+test "difficulties may be at the ends of their range" {
+  expect outline("h{Int.max_value()} a{Int.min_value()}", "ah:x a:y h:z") == "a(h(x, y), z)"
+}
+
+fn Tree.call(self, signs: Signs) -> (List<Check>, Ending) {
+  match self {
+    :end(ending) => ([], ending)
+    :ask(check, yes, no) => {
+      (later, ending) = if signs.has(check.question) { yes.call(signs) } else { no.call(signs) }
+      ([check] + later, ending)
+    }
+  }
+}
+
+test "any caller gets the model's own checks, once each and easiest first" (
+  sketch: Sketch,
+  answers: [Bool; 5],
+) {
+  device = sketch.model()
+  (checks, _) = for_model(device).call(signs_of(answers))
+  expect checks.all(check => device.checks.has(check))
+  expect Set.of(checks.map(check => check.question)).size == checks.size
+  expect checks.map(check => check.difficulty).is_sorted()
+}
+
+test "every case reaches its ending" (sketch: Sketch) {
+  tree = for_model(sketch.model())
+  for case in sketch.model().cases() { expect tree.call(case.signs).1 == case.ending }
+}

@@ -5,7 +5,7 @@
     {"name": "drops", "difficulty": 3, "question": "Hold the tube up to the light. Are there drops of water in it?"},
     {"name": "dark", "difficulty": 2, "question": "Put it in its charger. Does the light stay off?"},
     {"name": "no tune", "difficulty": 2, "question": "Switch it off and on. Is the start-up tune missing?"},
-    {"name": "press", "difficulty": 2, "question": "Press it gently into your ear. Does the whistling stop?"},
+    {"name": "press", "difficulty": 2, "question": "Press it gently into your ear. Does that stop a whistle?"},
     {"name": "silent", "difficulty": 1, "question": "Is the hearing aid completely silent?"},
     {"name": "whistles", "difficulty": 1, "question": "Does it whistle while you wear it?"},
     {"name": "cuts out", "difficulty": 1, "question": "Does the sound come and go?"}

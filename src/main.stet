@@ -1,31 +1,59 @@
-// helpcards TABLE
+// helpcards TABLE DECK
 import cli
 import io
 import system
+import ./deck
 import ./fault_table
+import ./models { Model }
+import ./printing
+import ./rehearsal
+import ./report
 
-// Reads a table of hearing aid faults.
-data Options { table: cli.File }
+// Turns a table of hearing aid faults into a deck of yes-or-no cards, and prints the path that each
+// fault takes through it.
+data Options {
+  table: cli.File,  // the checks, models and faults, in JSON
+  deck: cli.File,   // where to save the cards
+}
 
-Options is cli.Cli { table as "TABLE" }
+Options is cli.Cli { table as "TABLE", deck as "DECK" }
 
-data Failure { exit_code: u8, message: Text }
+type Failure = bad_table(Text) | bad_file(Text) | bad_deck(Text)
 
 fn run(options: Options) {
-  source = io.read(options.table.path()) catch e { fail Failure { exit_code: 2, message: "{e}" } }
-  models = fault_table.read(source) catch e {
-    fail Failure { exit_code: 1, message: "{options.table.text()}: {e.message}" }
-  }
+  models = read_table(options)
+  cards = printing.deck_text(deck.for_models(models))
+  calls = rehearsal.walk_every_fault(cards, models) catch e { fail Failure.bad_deck(e.message()) }
 
-  for model in models {
-    Console.print("{model.name}: {model.checks.size} checks, {model.faults.size} faults")
+  io.save(options.deck.path(), cards) catch e { fail Failure.bad_file("{e}") }
+  io.with_stdout(add => add(report.text(models, calls))) catch e {
+    fail Failure.bad_file("the deck was saved, but the report is incomplete: {e}")
   }
+}
+
+fn read_table(options: Options) -> List<Model> {
+  path = options.table.path()
+  source = io.read(path) catch e { fail Failure.bad_file("{e}") }
+  is_same = io.is_same_file(path, options.deck.path()) catch e { fail Failure.bad_file("{e}") }
+  if is_same { fail Failure.bad_file("the deck would overwrite the table") }
+
+  fault_table.read(source) catch e {
+    fail Failure.bad_table("{options.table.text()}: {e.message}")
+  }
+}
+
+fn report_error(exit_code: u8, message: Str) -> u8 {
+  io.report(exit_code, "helpcards: {system.unquoted_line(message)}")
 }
 
 fn main() -> u8 {
   options = cli.read<Options>("helpcards") catch e { return cli.report(e) }
   run(options) catch failure {
-    return io.report(failure.exit_code, "helpcards: {system.unquoted_line(failure.message)}")
+    return match failure {
+      :bad_table(message) => report_error(1, message)
+      :bad_file(message) => report_error(2, message)
+      :bad_deck(message) => report_error(3, "no deck was saved, because {message}")
+    }
   }
 
   0

@@ -1,25 +1,66 @@
-// These tests run the real main on a simulated machine.
-import server/scenarios { CommandResult, run_command, write_file }
+// These tests run the real main on a simulated machine, with the real Python reader.
+import server/scenarios {
+  CommandResult, check_all_or_nothing, check_concurrent, read_file, run_command, write_file,
+}
+import ./old_reader { OldReader }
 
-const example: [u8] = embed "../examples/faults.json"
+const example_table: [u8] = embed "../examples/faults.json"
+const example_deck: [u8] = embed "../examples/deck.txt"
+const example_report: [u8] = embed "../examples/report.txt"
+
+const small_table = `{"checks": [], "models": [{"name": "Écho", "checks": []}], "faults": []}`
 
 fn with_tool(scene: fn()) {
-  scenarios.run(main, autostart: false, files: [("faults.json", example)], scene)
+  files = [("faults", example_table), ("small", small_table.bytes), ("deck", "old".bytes)]
+  scenarios.run(main, autostart: false, files: files, scene)
 }
 
-test "the example is read" with scenarios {
+fn expect_refusal(arguments: Str, exit_code: u8, message: Str) {
+  expect run_command(arguments) == CommandResult { exit_code, stderr: "helpcards: {message}\n" }
+  expect read_file("deck") == "old"
+}
+
+test "the example gives its deck and its report" with scenarios {
   with_tool(() => {
-    expect run_command("faults.json").stdout.starts_with("Breeze: 7 checks, 9 faults\n")
+    expect run_command("faults deck") == CommandResult { stdout: example_report.utf8_lossy() }
+    expect read_file("deck") == example_deck.utf8_lossy()
   })
 }
 
-test "a table that's missing or wrong is reported" with scenarios {
+test "a model with no faults starts at the specialist" with scenarios {
   with_tool(() => {
-    expect run_command("x")
-      == CommandResult { exit_code: 2, stderr: "helpcards: \"x\": no such file or folder\n" }
-
-    write_file("x", `{"checks": [], "models": [], "faults": []}`)
-    expect run_command("x")
-      == CommandResult { exit_code: 1, stderr: "helpcards: x: there are no models\n" }
+    expect run_command("small deck")
+      == CommandResult { stdout: "Écho: 0 faults, 0 to a specialist\n" }
+    expect read_file("deck")
+      == "HEARING AID HELP CARDS\n\nStart at 1 for Écho\n\nSpecialist 1: Refer the caller to a specialist.\n"
   })
+}
+
+test "a table or a file that's wrong is reported, and the old deck is kept" with scenarios {
+  with_tool(() => {
+    write_file("empty", `{"checks": [], "models": [], "faults": []}`)
+    expect_refusal("empty deck", 1, "empty: there are no models")
+    expect_refusal("x deck", 2, `"x": no such file or folder`)
+    expect_refusal("faults x/deck", 2, `"x/deck": no such file or folder`)
+    expect_refusal("deck ./deck", 2, "the deck would overwrite the table")
+  })
+}
+
+test "a deck that fails in the old reader isn't saved" with scenarios {
+  OldReader.walk.answer_next([])
+  with_tool(
+    () => expect_refusal(
+      "faults deck",
+      3,
+      "no deck was saved, because the old reader didn't walk each fault once",
+    )
+  )
+}
+
+test "whatever fails, the deck is the old one or the new one" with scenarios {
+  with_tool(() => check_all_or_nothing("small deck"))
+}
+
+test "two runs at once leave one whole deck" with scenarios {
+  with_tool(() => check_concurrent("faults deck", "small deck"))
 }

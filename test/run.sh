@@ -3,5 +3,6 @@
 set -eu
 examples=$(dirname "$0")/../examples
 
-"$PROGRAM" "$examples/faults.json" > report
-grep -q '^Breeze' report
+"$PROGRAM" "$examples/faults.json" deck.txt > report.txt
+diff "$examples/deck.txt" deck.txt
+diff "$examples/report.txt" report.txt

@@ -4,20 +4,20 @@ Start at 1 for Breeze
 Start at 7 for Pebble
 Start at 13 for Halo
 
-Card 1: Does it whistle while you wear it?
+Card 1: Is the hearing aid completely silent?
   Yes: go to 2
   No: go to 3
 
-Card 2: Press it gently into your ear. Does that stop a whistle?
-  Yes: go to 18
-  No: go to 19
+Card 2: Switch it off and on. Is the start-up tune missing?
+  Yes: go to 9
+  No: go to 18
 
-Card 3: Is the hearing aid completely silent?
+Card 3: Does it whistle while you wear it?
   Yes: go to 4
   No: go to 5
 
-Card 4: Switch it off and on. Is the start-up tune missing?
-  Yes: go to 9
+Card 4: Press it gently into your ear. Does that stop a whistle?
+  Yes: go to 19
   No: go to 20
 
 Card 5: Does the sound come and go?
@@ -42,7 +42,7 @@ Card 9: Open the battery door. Is there a sticker on the battery?
 
 Card 10: Open the tiny filter cover. Is there wax on the filter?
   Yes: go to 25
-  No: go to 20
+  No: go to 18
 
 Card 11: Does it whistle while you wear it?
   Yes: go to 17
@@ -58,7 +58,7 @@ Card 13: Is the hearing aid completely silent?
 
 Card 14: Switch it off and on. Is the start-up tune missing?
   Yes: go to 15
-  No: go to 19
+  No: go to 20
 
 Card 15: Put it in its charger. Does the light stay off?
   Yes: go to 26
@@ -69,14 +69,14 @@ Card 16: Does it whistle while you wear it?
   No: go to 21
 
 Card 17: Press it gently into your ear. Does that stop a whistle?
-  Yes: go to 18
+  Yes: go to 19
   No: go to 28
 
-Remedy 18: Take it out and put it back in until it sits snugly.
+Remedy 18: Hold the top button for three seconds to turn the sound on.
 
-Specialist 19: Refer the caller to a specialist.
+Remedy 19: Take it out and put it back in until it sits snugly.
 
-Remedy 20: Hold the top button for three seconds to turn the sound on.
+Specialist 20: Refer the caller to a specialist.
 
 Remedy 21: Press the top button twice to turn the volume up.
 

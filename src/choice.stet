@@ -1,12 +1,30 @@
-// Chooses among equally easy checks, to keep the paths short.
+// Chooses among equally easy checks, to keep the paths short. No rule of the deck depends on which
+// one is chosen.
 import ./models { Case, Check, Ending }
 
+// The search's time doubles with each case, so above this many the choice is an estimate.
+const max_searched_cases = 12
+
 // Returns the position of the best check that has this difficulty. On a tie, that's the first.
+// Every check has to split the cases, and none may be easier than `difficulty`.
 pub fn best_check(checks: [Check], difficulty: Int, cases: [Case]) -> Size {
+  if cases.size > max_searched_cases {
+    return cheapest(checks, difficulty, check => {
+      mixed_pairs(cases, check, true) + mixed_pairs(cases, check, false)
+    })
+  }
+
+  splits = checks.map(check => split_by(check, cases)).sorted_by(split => split.difficulty)
+  var search = Search.new(cases)
+  everyone = members(cases, _ => true)
+  cheapest(checks, difficulty, check => search.cost_after(splits, everyone, split_by(check, cases)))
+}
+
+fn cheapest(checks: [Check], difficulty: Int, cost_of: fn(Check) -> Int) -> Size {
   var best: Size? = none, lowest_cost = 0
   for at, check in checks {
     if check.difficulty != difficulty { continue }
-    cost = mixed_pairs(cases, check, true) + mixed_pairs(cases, check, false)
+    cost = cost_of(check)
     if best is none or cost < lowest_cost {
       best = at
       lowest_cost = cost
@@ -29,3 +47,57 @@ fn mixed_pairs(cases: [Case], check: Check, answer: Bool) -> Int {
 
   pairs
 }
+
+// Some of the cases, with a bit for each.
+type Group = u16
+
+data Split { difficulty: Int, yes: Group }
+
+fn members(cases: [Case], is_member: fn(Case) -> Bool) -> Group {
+  var group: Group = 0
+  for at, case in cases {
+    if is_member(case) { group |= 1 << at }
+  }
+
+  group
+}
+
+fn split_by(check: Check, cases: [Case]) -> Split {
+  Split {
+    difficulty: check.difficulty,
+    yes: members(cases, case => case.signs.has(check.question)),
+  }
+}
+
+// Tries every order that keeps the easy questions first. A group's cost is the fewest questions
+// that its callers can be asked in all.
+type Search { same_ending: List<Group>, known_costs: List<Int?> }
+
+fn Search.new(cases: [Case]) -> Search {
+  Search {
+    same_ending: cases.map(case => members(cases, other => other.ending == case.ending)),
+    known_costs: List.filled(1 << cases.size, none),
+  }
+}
+
+// `splits` is sorted by difficulty.
+fn Search.cost(edit self, splits: [Split], group: Group) -> Int {
+  if @known_costs[group] is some(cost) { return cost }
+  if (group & ~@same_ending[group.trailing_zeros()]) == 0 { return 0 }
+
+  first = splits.find_where(split => split.divides(group)) else panic("look-alikes end alike")
+  var lowest = Int.max_value()
+  for split in splits[first..] {
+    if split.difficulty > splits[first].difficulty { break }
+    if split.divides(group) { lowest = min(lowest, @cost_after(splits, group, split)) }
+  }
+
+  @known_costs[group] = lowest
+  lowest
+}
+
+fn Search.cost_after(edit self, splits: [Split], group: Group, split: Split) -> Int {
+  group.count_ones() + @cost(splits, group & split.yes) + @cost(splits, group & ~split.yes)
+}
+
+fn Split.divides(self, group: Group) -> Bool { (group & @yes) != 0 and (group & ~@yes) != 0 }

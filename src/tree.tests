@@ -65,3 +65,49 @@ test "every case reaches its ending" (sketch: Sketch) {
   tree = for_model(sketch.model())
   for case in sketch.model().cases() { expect tree.call(case.signs).1 == case.ending }
 }
+
+fn total_questions(device: Model) -> Int {
+  tree = for_model(device)
+  device.faults.sum(fault => tree.call(fault.signs).0.size)
+}
+
+test "the search beats starting with the most even split" {
+  // Starting with a, which is the first of the most even splits, takes 17 questions.
+  expect total_questions(model("a1 b1 c1 d1 e1", "ab:u ac:v b:w bc:x bcd:y ce:z")) == 16
+}
+
+// The slow, plain version of the search.
+fn fewest_questions(checks: [Check], cases: [Case]) -> Int {
+  if cases.all(case => case.ending == cases[0].ending) { return 0 }
+
+  var options = List<(Int, Int)>()
+  for check in checks {
+    yes = cases.filter(case => case.signs.has(check.question))
+    no = cases.filter(case => not case.signs.has(check.question))
+    if yes.is_empty() or no.is_empty() { continue }
+    total = cases.size + fewest_questions(checks, yes) + fewest_questions(checks, no)
+    options.push((check.difficulty, total))
+  }
+
+  (options.min() else panic("some check tells different endings apart")).1
+}
+
+test "with up to 12 faults, no easiest-first order asks fewer questions" (sketch: Sketch) {
+  var device = sketch.model()
+  device.faults.truncate(12)
+  expect total_questions(device) <= fewest_questions(device.checks, device.cases())
+}
+
+test "with more faults than are searched, even splits are still found" {
+  // Checks b to f spell a fault's number in binary, and check a singles out one fault.
+  faults = List.filled_by(32, number => {
+    var letters = if number == 0 { "a" } else { "" }
+    for bit, letter in "bcdef".bytes {
+      if ((number >> bit) & 1) == 1 { letters.push_char(Char(letter)) }
+    }
+
+    "{letters}:{number}"
+  })
+
+  expect total_questions(model("a1 b1 c1 d1 e1 f1", faults.join(" "))) == 32 * 5
+}

@@ -8,6 +8,8 @@ const max_searched_cases = 12
 // Returns the position of the best check that has this difficulty. On a tie, that's the first.
 // Every check has to split the cases, and none may be easier than `difficulty`.
 pub fn best_check(checks: [Check], difficulty: Int, cases: [Case]) -> Size {
+  claim result < checks.size and checks[result].difficulty == difficulty
+
   if cases.size > max_searched_cases {
     return cheapest(checks, difficulty, check => {
       mixed_pairs(cases, check, true) + mixed_pairs(cases, check, false)
@@ -21,8 +23,14 @@ pub fn best_check(checks: [Check], difficulty: Int, cases: [Case]) -> Size {
 }
 
 fn cheapest(checks: [Check], difficulty: Int, cost_of: fn(Check) -> Int) -> Size {
+  claim result < checks.size and checks[result].difficulty == difficulty
+
   var best: Size? = none, lowest_cost = 0
   for at, check in checks {
+    invariant if best is some(found) {
+      found < checks.size and checks[found].difficulty == difficulty
+    }
+
     if check.difficulty != difficulty { continue }
     cost = cost_of(check)
     if best is none or cost < lowest_cost {

@@ -1,4 +1,5 @@
 // What the support line knows about each model of hearing aid.
+import ./rules { answer_alike, due_ending, has_look_alike }
 
 // A lower difficulty is easier. A check is known by its question, since that's what a caller hears.
 pub data Check { question: Text, difficulty: Int }
@@ -19,6 +20,11 @@ pub data Case { signs: Signs, ending: Ending }
 
 // Returns a case for each fault, in order.
 pub fn Model.cases(self) -> List<Case> {
+  claim result.size == @faults.size
+  claim every at, case in result {
+    identical(case.signs, @faults[at].signs) and case.ending == due_ending(self, at)
+  }
+
   look_alikes = @look_alikes()
   List.filled_by(@faults.size, at => Case {
     signs: @faults[at].signs,
@@ -28,11 +34,30 @@ pub fn Model.cases(self) -> List<Case> {
 
 // For each fault, finds another that gives the same answer to all of this model's checks.
 pub fn Model.look_alikes(self) -> List<Size?> {
-  answers = @faults.map(fault => @checks.map(check => fault.signs.has(check.question)))
+  claim result.size == @faults.size
+  claim every at, found in result { (found is not none) == has_look_alike(self, at) }
+
+  answers = @faults.map(fault => answers_to(@checks, fault.signs))
+  prove every i, first in @faults {
+    every j, second in @faults {
+      (answers[i] == answers[j]) == answer_alike(@checks, first.signs, second.signs)
+    }
+  }
+
   List.filled_by(answers.size, at => find_other_copy(answers, at))
 }
 
+fn answers_to(checks: [Check], signs: Signs) -> List<Bool> {
+  claim result.size == checks.size
+  claim every at, check in checks { result[at] == signs.has(check.question) }
+
+  checks.map(check => signs.has(check.question))
+}
+
 fn find_other_copy(rows: [List<Bool>], at: Size) -> Size? {
+  require at < rows.size
+  claim (result is not none) == any other, row in rows { other != at and row == rows[at] }
+
   for other, row in rows {
     if other != at and row == rows[at] { return other }
   }

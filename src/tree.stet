@@ -1,13 +1,77 @@
 // Arranges one model's questions in a tree, with the easy ones first.
 import ./choice
-import ./models { Case, Check, Ending, Model }
+import ./models { Case, Check, Ending, Model, Signs }
+import ./rules {
+  alike_below, are_available, due_ending, is_easiest_first, needs_difficulty, never_repeats,
+}
 
 pub type Tree = end(Ending) | ask(check: Check, yes: Tree, no: Tree)
 
-pub fn for_model(model: Model) -> Tree { grow(model.checks, model.cases()) }
+// The checks that a caller with these signs is asked for, in order.
+pub spec fn Tree.asked(self, signs: Signs) -> [Check] {
+  match self {
+    :end(_) => []
+    :ask(check, yes, no) => [check]
+      + if signs.has(check.question) { yes.asked(signs) } else { no.asked(signs) }
+  }
+}
+
+pub spec fn Tree.ending(self, signs: Signs) -> Ending {
+  match self {
+    :end(ending) => ending
+    :ask(check, yes, no) => if signs.has(check.question) {
+      yes.ending(signs)
+    } else {
+      no.ending(signs)
+    }
+  }
+}
+
+// These hold for every caller, whatever they answer, and even if their fault isn't listed.
+pub spec fn Tree.asks_fairly(self, model: Model) -> Bool {
+  every signs: Signs {
+    asked = @asked(signs)
+    never_repeats(asked) and are_available(model.checks, asked) and is_easiest_first(asked)
+  }
+}
+
+// Each listed fault reaches its ending, by checks that are no harder than it needs.
+pub spec fn Tree.settles_faults(self, model: Model) -> Bool {
+  every at, fault in model.faults {
+    @ending(fault.signs) == due_ending(model, at)
+      and every check in @asked(fault.signs) { needs_difficulty(model, at, check.difficulty) }
+  }
+}
+
+pub fn for_model(model: Model) -> Tree {
+  claim result.asks_fairly(model)
+  claim result.settles_faults(model)
+
+  grow(model.checks, model.cases())
+}
+
+// Another case needs a different ending, and no check below this difficulty tells the two apart.
+spec fn has_rival(checks: [Check], cases: [Case], case: Case, difficulty: Int) -> Bool {
+  any rival in cases {
+    rival.ending != case.ending and alike_below(difficulty, checks, rival.signs, case.signs)
+  }
+}
+
+spec fn asks_only_as_needed(tree: Tree, checks: [Check], cases: [Case], case: Case) -> Bool {
+  every check in tree.asked(case.signs) { has_rival(checks, cases, case, check.difficulty) }
+}
 
 // Returns the tree for callers who are known to have one of these cases.
 fn grow(checks: [Check], cases: [Case]) -> Tree {
+  claim every signs: Signs {
+    every check in result.asked(signs) { checks.has(check) and splits(check, cases) }
+  }
+
+  claim every signs: Signs { never_repeats(result.asked(signs)) }
+  claim every signs: Signs { is_easiest_first(result.asked(signs)) }
+  claim every case in cases { result.ending(case.signs) == case.ending }
+  claim every case in cases { asks_only_as_needed(result, checks, cases, case) }
+
   first = cases.first() else return :end(:specialist)
   if cases.all(case => case.ending == first.ending) { return :end(first.ending) }
 
@@ -15,8 +79,14 @@ fn grow(checks: [Check], cases: [Case]) -> Tree {
   useful = checks.filter(check => splits(check, cases))
   easiest = useful.min_by(check => check.difficulty) else panic("look-alikes have the same ending")
   check = useful[choice.best_check(useful, easiest.difficulty, cases)]
-  yes = grow(useful, cases.filter(case => case.signs.has(check.question)))
-  no = grow(useful, cases.filter(case => not case.signs.has(check.question)))
+  yes_cases = cases.filter(case => case.signs.has(check.question))
+  no_cases = cases.filter(case => not case.signs.has(check.question))
+  yes = grow(useful, yes_cases)
+  no = grow(useful, no_cases)
+
+  proof easiest_is_needed(checks, cases, check.difficulty)
+  proof rivals_remain(checks, useful, cases, yes_cases, yes)
+  proof rivals_remain(checks, useful, cases, no_cases, no)
 
   // There's no point in asking if the same thing happens after either answer.
   if yes == no { yes } else { :ask(check, yes, no) }
@@ -25,4 +95,22 @@ fn grow(checks: [Check], cases: [Case]) -> Tree {
 fn splits(check: Check, cases: [Case]) -> Bool {
   cases.any(case => case.signs.has(check.question))
     and cases.any(case => not case.signs.has(check.question))
+}
+
+// If no easier check splits the cases, any two with different endings are each other's rivals.
+proof fn easiest_is_needed(checks: [Check], cases: [Case], difficulty: Int) {
+  require any case in cases { case.ending != cases[0].ending }
+  require every check in checks { check.difficulty >= difficulty or not splits(check, cases) }
+  claim every case in cases { has_rival(checks, cases, case, difficulty) }
+}
+
+// A rival within one side is a rival among all the cases, as they agree on the dropped checks.
+proof fn rivals_remain(checks: [Check], useful: [Check], cases: [Case], side: [Case], tree: Tree) {
+  require every check in checks { useful.has(check) or not splits(check, cases) }
+  require every case in side {
+    any same in cases { identical(same, case) }
+  }
+
+  require every case in side { asks_only_as_needed(tree, useful, side, case) }
+  claim every case in side { asks_only_as_needed(tree, checks, cases, case) }
 }

@@ -1,0 +1,59 @@
+// The words in which the claims state NOTES.md's rules. None of the program's code uses them.
+import ./models { Check, Ending, Model, Signs }
+
+// None of these checks can tell the two callers apart.
+pub spec fn answer_alike(checks: [Check], first: Signs, second: Signs) -> Bool {
+  every check in checks { first.has(check.question) == second.has(check.question) }
+}
+
+pub spec fn has_look_alike(model: Model, at: Int) -> Bool {
+  require 0 <= at < model.faults.size
+
+  any other, fault in model.faults {
+    other != at and answer_alike(model.checks, fault.signs, model.faults[at].signs)
+  }
+}
+
+// Rules 3 and 4: where the call about this fault has to end.
+pub spec fn due_ending(model: Model, at: Int) -> Ending {
+  require 0 <= at < model.faults.size
+
+  if has_look_alike(model, at) { :specialist } else { :remedy(model.faults[at].remedy) }
+}
+
+// Rule 1.
+pub spec fn never_repeats(asked: [Check]) -> Bool {
+  every later in 0..asked.size {
+    every earlier in 0..later { asked[earlier].question != asked[later].question }
+  }
+}
+
+// Rule 2.
+pub spec fn are_available(checks: [Check], asked: [Check]) -> Bool {
+  every check in asked { checks.has(check) }
+}
+
+// Rule 6, first half.
+pub spec fn is_easiest_first(asked: [Check]) -> Bool {
+  every later in 0..asked.size {
+    every earlier in 0..later { asked[earlier].difficulty <= asked[later].difficulty }
+  }
+}
+
+// No check that's easier than `difficulty` can tell the two callers apart.
+pub spec fn alike_below(difficulty: Int, checks: [Check], first: Signs, second: Signs) -> Bool {
+  every check in checks {
+    if check.difficulty < difficulty { first.has(check.question) == second.has(check.question) }
+  }
+}
+
+// Rule 6, second half: all of the easier checks together would leave this fault mixed up with one
+// that needs another ending.
+pub spec fn needs_difficulty(model: Model, at: Int, difficulty: Int) -> Bool {
+  require 0 <= at < model.faults.size
+
+  any other, fault in model.faults {
+    due_ending(model, other) != due_ending(model, at)
+      and alike_below(difficulty, model.checks, fault.signs, model.faults[at].signs)
+  }
+}

@@ -8,10 +8,55 @@ pub data Start { model: Text, first: Jump }
 
 // A card is added after the cards that it jumps to, so the deck is printed from last to first.
 pub type Deck { pub readonly starts: List<Start>, pub readonly cards: List<Card> }
+  claim every start in @starts { lands_below(start.first, @cards.size) }
+  claim jump_forward(@cards)
+  claim are_distinct(@cards)
+
+spec fn lands_below(jump: Jump, limit: Int) -> Bool {
+  if jump is :card(at) { at < limit } else { true }
+}
+
+// Rule 5. A lower position is printed later.
+spec fn jump_forward(cards: [Card]) -> Bool {
+  every at, card in cards { lands_below(card.yes, at) and lands_below(card.no, at) }
+}
+
+spec fn are_distinct(cards: [Card]) -> Bool {
+  every at, card in cards {
+    every other in 0..at { cards[other] != card }
+  }
+}
+
+// All the paths that follow this jump. A Deck has no jump that misses its cards.
+spec fn paths_from(cards: [Card], jump: Jump) -> Tree {
+  decreases cards.size
+
+  match jump {
+    :end(ending) => :end(ending)
+    :card(at) => {
+      if at >= cards.size { return :end(:specialist) }
+      card = cards[at]
+      :ask(card.check, paths_from(cards[..at], card.yes), paths_from(cards[..at], card.no))
+    }
+  }
+}
+
+spec fn serves(cards: [Card], start: Start, model: Model) -> Bool {
+  paths = paths_from(cards, start.first)
+  start.model == model.name and paths.asks_fairly(model) and paths.settles_faults(model)
+}
 
 pub fn for_models(models: [Model]) -> Deck {
+  claim result.starts.size == models.size
+  claim every at, model in models { serves(result.cards, result.starts[at], model) }
+
   var pile = Pile {}, starts = List<Start>()
-  for model in reverse models {
+  for at, model in reverse models {
+    invariant starts.size == models.size - at
+    invariant every done, start in starts {
+      lands_below(start.first, pile.cards.size) and serves(pile.cards, start, models[at + done])
+    }
+
     starts.insert(0, Start { model: model.name, first: pile.add_tree(tree.for_model(model)) })
   }
 
@@ -19,8 +64,15 @@ pub fn for_models(models: [Model]) -> Deck {
 }
 
 type Pile { cards: List<Card> = [], positions: Map<Card, Size> = Map() }
+  claim jump_forward(@cards)
+  claim are_distinct(@cards)
+  claim every card, at in @positions { at < @cards.size and @cards[at] == card }
+  claim every card in @cards { @positions.has(card) }
 
 fn Pile.add_tree(edit self, questions: Tree) -> Jump {
+  claim (old @cards).is_prefix_of(@cards)
+  claim lands_below(result, @cards.size) and paths_from(@cards, result) == questions
+
   match questions {
     :end(ending) => :end(ending)
     :ask(check, if_yes, if_no) => {
@@ -34,6 +86,10 @@ fn Pile.add_tree(edit self, questions: Tree) -> Jump {
 
 // Returns the card's position, and adds it only if the pile has none like it.
 fn Pile.add_card(edit self, card: Card) -> Size {
+  proved require lands_below(card.yes, @cards.size) and lands_below(card.no, @cards.size)
+  claim (old @cards).is_prefix_of(@cards)
+  claim result < @cards.size and @cards[result] == card
+
   if @positions.get(card) is some(at) { return at }
 
   at = @cards.size

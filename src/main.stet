@@ -18,6 +18,15 @@ data Options {
 
 Options is cli.Cli { table as "TABLE", deck as "DECK" }
 
+// Rule 7: all that's ever saved is a deck that the old reader has walked, for the table's models.
+claim before io.save(_, saved) {
+  any rehearsal.walk_every_fault(text, walked) returned _ {
+    text.bytes == saved and any fault_table.read(_) returned listed { identical(listed, walked) }
+  }
+}
+
+claim never uses files except [files.read, io.save]
+
 type Failure = bad_table(Text) | bad_file(Text) | bad_deck(Text)
 
 fn run(options: Options) {

@@ -2,6 +2,7 @@
 // taken by some fault, so this catches a deck that was misprinted, or that the reader misreads.
 import ./models { Ending, Model }
 import ./old_reader { Call, Callers, OldReader }
+import ./rules { due_ending }
 
 pub type Problem = unreadable(Text) | missing_calls | wrong_call(model: Text, fault: Text)
 
@@ -15,6 +16,19 @@ pub fn Problem.message(self) -> Text {
 
 // Returns a call for each fault of each model.
 pub fn walk_every_fault(deck: Str, models: [Model]) -> List<List<Call>> {
+  claim if succeeds {
+    any OldReader.walk(text, groups) returned calls {
+      text == deck
+        and calls == result
+        and groups.size == models.size
+        and every at, model in models { are_callers_of(model, groups[at]) }
+    }
+  }
+
+  claim if succeeds {
+    result.size == models.size and every at, model in models { end_as_due(model, result[at]) }
+  }
+
   calls = OldReader.walk(deck, models.map(model => callers(model))) catch e {
     fail Problem.unreadable(e.message)
   }
@@ -24,11 +38,28 @@ pub fn walk_every_fault(deck: Str, models: [Model]) -> List<List<Call>> {
   calls
 }
 
+spec fn are_callers_of(model: Model, group: Callers) -> Bool {
+  group.model == model.name
+    and group.signs.size == model.faults.size
+    and every at, fault in model.faults { identical(group.signs[at], fault.signs) }
+}
+
+spec fn end_as_due(model: Model, calls: [Call]) -> Bool {
+  calls.size == model.faults.size and every at, call in calls {
+    match due_ending(model, at) {
+      :remedy(remedy) => call.remedy is some(given) and given == remedy
+      :specialist => call.remedy is none
+    }
+  }
+}
+
 fn callers(model: Model) -> Callers {
   Callers { model: model.name, signs: model.faults.map(fault => fault.signs) }
 }
 
 fn check_calls(model: Model, calls: [Call]) {
+  claim if succeeds { end_as_due(model, calls) }
+
   if calls.size != model.faults.size { fail Problem.missing_calls }
 
   available = Set.of(model.checks.map(check => check.question))

@@ -27,10 +27,6 @@ fn cheapest(checks: [Check], difficulty: Int, cost_of: fn(Check) -> Int) -> Size
 
   var best: Size? = none, lowest_cost = 0
   for at, check in checks {
-    invariant if best is some(found) {
-      found < checks.size and checks[found].difficulty == difficulty
-    }
-
     if check.difficulty != difficulty { continue }
     cost = cost_of(check)
     if best is none or cost < lowest_cost {

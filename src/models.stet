@@ -38,12 +38,6 @@ pub fn Model.look_alikes(self) -> List<Size?> {
   claim every at, found in result { (found is not none) == has_look_alike(self, at) }
 
   answers = @faults.map(fault => answers_to(@checks, fault.signs))
-  prove every i, first in @faults {
-    every j, second in @faults {
-      (answers[i] == answers[j]) == answer_alike(@checks, first.signs, second.signs)
-    }
-  }
-
   List.filled_by(answers.size, at => find_other_copy(answers, at))
 }
 

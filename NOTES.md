@@ -20,3 +20,14 @@
 6. Easy questions come first, and nobody does an awkward check if easier ones would have settled
    their call.
 7. No deck is saved unless the old reader has walked every fault to the right ending.
+
+## Other rules
+- Among equally easy and equally good questions, the one that's first in the table is asked.
+- A question isn't asked if the same thing would follow either answer.
+- Remedies share an ending only if their text is exactly the same.
+- A model with one fault starts at its remedy, and a model with none starts at the specialist.
+- A table is refused if it has no models, an unknown field or name, or a fault with an empty
+  `models`.
+- It's refused if two questions, or two names of one kind, differ only in case or spacing.
+- Names, questions and remedies are one line each, not empty, and have no space at either end.
+- An existing deck is replaced, but the table is never overwritten.

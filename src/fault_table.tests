@@ -60,3 +60,70 @@ test "a damaged table is read or refused, and never panics" (position: u16, new_
   if new_byte is some(byte) { source[at] = byte } else { source.truncate(at) }
   _ = read(source) catch _ { return }
 }
+
+// A table to be generated, with four checks and four models. It names things by their positions,
+// so what a model should get is known without looking up any name.
+data Plan { difficulties: [Int; 4], has_check: [[Bool; 4]; 4], faults: List<PlannedFault> }
+data PlannedFault { shows: [Bool; 4], affects: [Bool; 4], remedy: Wording }
+
+// These are nearly alike, so any tidying of the text would change one.
+table Wording | words: Str {
+  plain       | "Dry it."
+  spaced      | "Dry  it."
+  lower       | "dry it"
+  quoted      | "Say \"Écho\" \\ e\u{301}\u{a0}№\u{2003}1."
+}
+
+fn question_at(at: Int) -> Line { "{Wording.all[at].words} {at}?" }
+fn model_at(at: Int) -> Line { "{Wording.all[at].words} {at}" }
+
+fn positions(chosen: [Bool; 4]) -> List<Int> { [0, 1, 2, 3].filter(at => chosen[at]) }
+
+// The names are listed backward and then forward, as neither order nor repeats should matter.
+fn check_names(chosen: [Bool; 4]) -> List<Text> {
+  names = positions(chosen).map(at => "c{at}")
+  names.reversed() + names
+}
+
+fn Plan.source(self) -> Text {
+  json.encode(Table {
+    checks: List.filled_by(4, at => CheckRow {
+      name: "c{at}",
+      question: question_at(at),
+      difficulty: @difficulties[at],
+    }),
+    models: List.filled_by(4, at => ModelRow {
+      name: model_at(at),
+      checks: check_names(@has_check[at]),
+    }),
+    faults: List.filled_by(@faults.size, at => {
+      listed: List<Text> = positions(@faults[at].affects).map(model => model_at(model))
+      FaultRow {
+        name: "Fault  {at}",
+        signs: check_names(@faults[at].shows),
+        remedy: @faults[at].remedy.words,
+        models: if listed.is_empty() { none } else { listed },
+      }
+    }),
+  })
+}
+
+fn Plan.model(self, number: Size) -> Model {
+  var model = Model { name: model_at(number), checks: [], faults: [] }
+  for at in positions(@has_check[number]) {
+    model.checks.push(Check { question: question_at(at), difficulty: @difficulties[at] })
+  }
+
+  for at, fault in @faults {
+    if fault.affects.has(true) and not fault.affects[number] { continue }
+    var signs = Set<Text>()
+    for sign in positions(fault.shows) { _ = signs.add(question_at(sign)) }
+    model.faults.push(Fault { name: "Fault  {at}", signs, remedy: fault.remedy.words })
+  }
+
+  model
+}
+
+test "every model gets just what the table lists for it, word for word" (plan: Plan) {
+  expect read(plan.source()) == List.filled_by(4, number => plan.model(number))
+}

@@ -79,11 +79,14 @@ fn Table.validate(self) {
   }
 }
 
-// Fails if two names differ only in case or spacing, since they'd sound alike on the telephone.
+// Names that differ only in case or spacing sound alike on the telephone.
+fn as_heard(name: Str) -> Text { unicode.name_key(unicode.words(name).join("")) }
+
+// Fails if two names sound alike.
 fn distinct_names(kind: Str, names: [Text]) -> Set<Text> {
   var heard = Set<Text>()
   for name in names {
-    if not heard.add(unicode.name_key(unicode.words(name).join(" "))) {
+    if not heard.add(as_heard(name)) {
       fail Mistake { message: "the {kind} \"{name}\" is listed twice" }
     }
   }

@@ -33,6 +33,11 @@ test "nothing is listed twice, even in another case or spacing" {
   expect mistake_after("Battery", "Filter") == `the fault "Filter" is listed twice`
 }
 
+test "a question can't be repeated by adding or dropping a space" {
+  again = each("Any wax ?", "Anywax?", "Any\u{a0}wax?")
+  expect mistake_after("Silent?", again) == "the question \"{again}\" is listed twice"
+}
+
 test "a misspelled name is refused" {
   expect mistake_after(`"wax"]`, `"wux"]`) == `model "Pebble" names the unknown check "wux"`
   expect mistake_after(`["wax"`, `["wux"`) == `fault "Filter" names the unknown check "wux"`

@@ -25,16 +25,90 @@ Table is Json
 
 pub data Mistake { message: Text }
 
+// These bytes are a valid table in JSON, and these are its models.
+pub spec fn describes(source: [u8], models: [Model]) -> Bool {
+  any rows: Table {
+    means(source, rows) and rows.is_valid() and rows.lists(models)
+  }
+}
+
+spec fn means(source: [u8], rows: Table) -> Bool {
+  is_utf8(json.unmarked(source)) and json.means_strictly(json.unmarked(source), rows)
+}
+
+spec fn Table.lists(self, models: [Model]) -> Bool {
+  models.size == @models.size and every at, row in @models { @lists_model(row, models[at]) }
+}
+
+// The model has just the checks and faults that the table gives it, in the table's order.
+spec fn Table.lists_model(self, row: ModelRow, model: Model) -> Bool {
+  checks = @checks.filter(check => row.checks.has(check.name))
+  faults =
+    @faults.filter(fault => if fault.models is some(names) { names.has(row.name) } else { true })
+  model.name == row.name
+    and model.checks
+      == checks.map(check => Check { question: check.question, difficulty: check.difficulty })
+    and model.faults.size == faults.size
+    and every at, fault in faults { @lists_fault(fault, model.faults[at]) }
+}
+
+// The fault is word for word the table's, and answers yes to just the checks that it lists.
+spec fn Table.lists_fault(self, row: FaultRow, fault: Fault) -> Bool {
+  fault.name == row.name
+    and fault.remedy == row.remedy
+    and every check in @checks { fault.signs.has(check.question) == row.signs.has(check.name) }
+}
+
+spec fn Table.is_valid(self) -> Bool {
+  check_names = @checks.map(row => row.name)
+  model_names = @models.map(row => row.name)
+  @models.size > 0
+    and sound_different(check_names)
+    and sound_different(model_names)
+    and sound_different(@faults.map(row => row.name))
+    and sound_different(@checks.map(row => row.question))
+    and (every model in @models { are_among(model.checks, check_names) })
+    and every fault in @faults {
+      are_among(fault.signs, check_names)
+        and if fault.models is some(names) { names.size > 0 and are_among(names, model_names) }
+    }
+}
+
+spec fn sound_different(names: [Text]) -> Bool { names.all_distinct(name => as_heard(name)) }
+
+spec fn are_among(names: [Text], known: [Text]) -> Bool {
+  every name in names { known.has(name) }
+}
+
 pub fn read(source: [u8]) -> List<Model> {
+  claim if succeeds { describes(source, result) }
+  claim every rows: Table {
+    if means(source, rows) and rows.is_valid() { succeeds }
+  }
+
   rows = json.decode_strict<Table>(source) catch e { fail Mistake { message: "{e}" } }
   rows.validate()
 
   questions = Map.of(rows.checks, row => (row.name, row.question))
-  rows.models.map(model => Model {
-    name: model.name,
-    checks: rows.checks_of(model),
-    faults: rows.faults.filter(row => row.affects(model)).map(row => row.fault(questions)),
-  })
+  prove every check in rows.checks { questions.get(check.name) == check.question }
+  models = rows.models.map(row => rows.model(row, questions))
+  prove means(source, rows)
+  prove rows.lists(models)
+  models
+}
+
+fn Table.model(self, row: ModelRow, questions: Map<Line, Line>) -> Model {
+  proved require @is_valid()
+  proved require every check in @checks { questions.get(check.name) == check.question }
+  claim @lists_model(row, result)
+
+  faults = @faults.filter(fault => fault.affects(row))
+  proof questions_name_their_checks(self, questions)
+  Model {
+    name: row.name,
+    checks: @checks_of(row),
+    faults: faults.map(fault => fault.fault(questions)),
+  }
 }
 
 // These stay in the table's order, which settles ties between equally good questions.
@@ -50,11 +124,19 @@ fn FaultRow.affects(self, model: ModelRow) -> Bool {
 }
 
 fn FaultRow.fault(self, questions: Map<Line, Line>) -> Fault {
+  claim result.name == @name and result.remedy == @remedy
+  claim every question: Text {
+    result.signs.has(question)
+      == any sign in @signs { questions.get(sign) is some(asked) and asked == question }
+  }
+
   signs: Signs = Set.of(@signs.map(sign => questions.get(sign) else panic("signs are validated")))
   Fault { name: @name, signs, remedy: @remedy }
 }
 
 fn Table.validate(self) {
+  claim succeeds == @is_valid()
+
   if @models.is_empty() { fail Mistake { message: "there are no models" } }
 
   check_names = distinct_names("check", @checks.map(row => row.name))
@@ -84,6 +166,11 @@ fn as_heard(name: Str) -> Text { unicode.name_key(unicode.words(name).join("")) 
 
 // Fails if two names sound alike.
 fn distinct_names(kind: Str, names: [Text]) -> Set<Text> {
+  claim succeeds == sound_different(names)
+  claim if succeeds {
+    every name: Text { result.has(name) == names.has(name) }
+  }
+
   var heard = Set<Text>()
   for name in names {
     if not heard.add(as_heard(name)) {
@@ -95,7 +182,24 @@ fn distinct_names(kind: Str, names: [Text]) -> Set<Text> {
 }
 
 fn require_known(owner: Str, kind: Str, names: [Text], known: Set<Text>) {
+  claim succeeds == every name in names { known.has(name) }
+
   if names.first_where(name => not known.has(name)) is some(unknown) {
     fail Mistake { message: "{owner} names the unknown {kind} \"{unknown}\"" }
   }
+}
+
+// No two checks have the same question, so a sign's question stands for that check alone.
+proof fn questions_name_their_checks(rows: Table, questions: Map<Line, Line>) {
+  require rows.is_valid()
+  require every check in rows.checks { questions.get(check.name) == check.question }
+  claim every fault in rows.faults {
+    every sign in fault.signs {
+      every check in rows.checks {
+        (questions.get(sign) == check.question) == (sign == check.name)
+      }
+    }
+  }
+
+  prove rows.checks.all_distinct(check => check.question)
 }

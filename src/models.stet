@@ -41,7 +41,7 @@ pub fn Model.look_alikes(self) -> List<Size?> {
   List.filled_by(answers.size, at => find_other_copy(answers, at))
 }
 
-fn answers_to(checks: [Check], signs: Signs) -> List<Bool> {
+pub fn answers_to(checks: [Check], signs: Signs) -> List<Bool> {
   claim result.size == checks.size
   claim every at, check in checks { result[at] == signs.has(check.question) }
 

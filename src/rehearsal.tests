@@ -43,6 +43,58 @@ test "a call that repeats a question, or asks one that the model lacks, is refus
   expect walk_every_fault("", [model("a1", "a:x")]) fails :wrong_call("M", "a:x")
 }
 
+// The deck is built for other difficulties than the walk knows, so its endings are all right.
+fn walk_misjudged(built_for: Str, checks: Str, faults: Str) -> List<List<Call>> {
+  walk_every_fault(printed([model(built_for, faults)]), [model(checks, faults)])
+}
+
+test "a deck that asks an easy question after a hard one is refused" {
+  faults = "ah:w a:x h:y -:z"
+  expect walk_misjudged("a5 h1", "a1 h5", faults) fails :wrong_call("M", "ah:w")
+  expect walk_misjudged("a5 h1", "a1 h1", faults) succeeds
+}
+
+test "a deck that asks for an awkward check where an easy one would do is refused" {
+  expect walk_misjudged("a5 h1", "a1 h5", "ah:x -:y") fails :wrong_call("M", "ah:x")
+  expect walk_misjudged("a1 h5 b5", "a1 h5 b2", "ahb:x a:y -:z") fails :wrong_call("M", "ahb:x")
+}
+
+type Letter = Int where 0 <= it < 5
+type Letters = List<Letter> where it.size <= 3
+
+// Rules 1, 2 and 6 from their words in NOTES.md, without the code's shortcuts.
+fn is_plainly_fair(device: Model, own: Case, asked: [Text]) -> Bool {
+  var last = Int.min_value()
+  for at, question in asked {
+    check = device.checks.first_where(check => check.question == question) else return false
+    if asked[..at].has(question) or check.difficulty < last { return false }
+    last = check.difficulty
+
+    easier = device.checks.filter(other => other.difficulty < check.difficulty)
+    left = device.cases().filter(case => {
+      easier.all(other => case.signs.has(other.question) == own.signs.has(other.question))
+    })
+
+    if left.all(case => case.ending == own.ending) { return false }
+  }
+
+  true
+}
+
+test "a call is passed if it's fair, and only then" (sketch: Sketch, letters: Letters) {
+  device = sketch.model()
+  call = Call {
+    numbers: [],
+    questions: letters.map(letter => samples.questions[letter]),
+    remedy: none,
+  }
+
+  judge = Judge.new(device)
+  for at, case in device.cases() {
+    expect judge.is_fair(at, call) == is_plainly_fair(device, case, call.questions)
+  }
+}
+
 test "a reader that skips a model or a fault is refused" {
   OldReader.walk.answer_next(each([], [[]]))
   expect walk_every_fault("", [pebble()]) fails :missing_calls

@@ -12,12 +12,12 @@ pub type Deck { pub readonly starts: List<Start>, pub readonly cards: List<Card>
   claim jump_forward(@cards)
   claim are_distinct(@cards)
 
-spec fn lands_below(jump: Jump, limit: Int) -> Bool {
+pub spec fn lands_below(jump: Jump, limit: Int) -> Bool {
   if jump is :card(at) { at < limit } else { true }
 }
 
 // Rule 5. A lower position is printed later.
-spec fn jump_forward(cards: [Card]) -> Bool {
+pub spec fn jump_forward(cards: [Card]) -> Bool {
   every at, card in cards { lands_below(card.yes, at) and lands_below(card.no, at) }
 }
 
@@ -28,7 +28,7 @@ spec fn are_distinct(cards: [Card]) -> Bool {
 }
 
 // All the paths that follow this jump. A Deck has no jump that misses its cards.
-spec fn paths_from(cards: [Card], jump: Jump) -> Tree {
+pub spec fn paths_from(cards: [Card], jump: Jump) -> Tree {
   decreases cards.size
 
   match jump {

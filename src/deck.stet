@@ -46,9 +46,13 @@ spec fn serves(cards: [Card], start: Start, model: Model) -> Bool {
   start.model == model.name and paths.asks_fairly(model) and paths.settles_faults(model)
 }
 
+// Rules 1 to 4 and 6, for each of the models.
+pub spec fn Deck.serves_all(self, models: [Model]) -> Bool {
+  @starts.size == models.size and every at, model in models { serves(@cards, @starts[at], model) }
+}
+
 pub fn for_models(models: [Model]) -> Deck {
-  claim result.starts.size == models.size
-  claim every at, model in models { serves(result.cards, result.starts[at], model) }
+  claim result.serves_all(models)
 
   var pile = Pile {}, starts = List<Start>()
   for at, model in reverse models {

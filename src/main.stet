@@ -18,10 +18,33 @@ data Options {
 
 Options is cli.Cli { table as "TABLE", deck as "DECK" }
 
-// Rule 7: all that's ever saved is a deck that the old reader has walked, for the table's models.
-claim before io.save(_, saved) {
-  any rehearsal.walk_every_fault(text, walked) returned _ {
-    text.bytes == saved and any fault_table.read(_) returned listed { identical(listed, walked) }
+// All that's ever saved is a deck that keeps the rules, for the models that the file TABLE lists.
+// It goes to DECK, and only if that's another file.
+claim before io.save(to, saved) {
+  any cli.read<Options>(_, _, _, _, _) returned options {
+    to == options.deck.path()
+      and io.is_same_file(options.table.path(), to) returned false
+      and any io.read(from, _) returned source {
+        from == options.table.path() and any fault_table.read(_) returned models {
+          fault_table.describes(source, models)
+            and is_deck_for(models, saved)
+            and was_walked(models, saved)
+        }
+      }
+  }
+}
+
+// Rules 1 to 6, for every caller.
+spec fn is_deck_for(models: [Model], text: [u8]) -> Bool {
+  any deck.for_models(_) returned cards {
+    cards.serves_all(models) and printing.prints(text, cards)
+  }
+}
+
+// Rule 7.
+spec fn was_walked(models: [Model], text: [u8]) -> Bool {
+  any rehearsal.walk_every_fault(walked, walked_for) returned _ {
+    walked.bytes == text and identical(walked_for, models)
   }
 }
 
@@ -56,6 +79,8 @@ fn report_error(exit_code: u8, message: Str) -> u8 {
 }
 
 fn main() -> u8 {
+  claim if result == 0 { io.save returned _ }
+
   options = cli.read<Options>("helpcards") catch e { return cli.report(e) }
   run(options) catch failure {
     return match failure {

@@ -5,30 +5,65 @@ import ./models { Case, Check, Ending }
 // The search's time doubles with each case, so above this many the choice is an estimate.
 const max_searched_cases = 12
 
+// The estimate: how many pairs of cases need different endings, but answer this check alike.
+spec fn left_mixed(cases: [Case], check: Check) -> Int {
+  last = cases.last() else return 0
+  earlier = cases[..cases.size - 1]
+  left_mixed(earlier, check) + earlier.count(
+    case => case.ending != last.ending
+      and case.signs.has(check.question) == last.signs.has(check.question)
+  )
+}
+
 // Returns the position of the best check that has this difficulty. On a tie, that's the first.
 // Every check has to split the cases, and none may be easier than `difficulty`.
 pub fn best_check(checks: [Check], difficulty: Int, cases: [Case]) -> Size {
   claim result < checks.size and checks[result].difficulty == difficulty
+  claim if cases.size > 12 {
+    every at, check in checks {
+      if check.difficulty == difficulty {
+        (left_mixed(cases, checks[result]), result) <= (left_mixed(cases, check), at)
+      }
+    }
+  }
 
   if cases.size > max_searched_cases {
-    return cheapest(checks, difficulty, check => {
-      mixed_pairs(cases, check, true) + mixed_pairs(cases, check, false)
-    })
+    return cheapest(costs_of(checks, difficulty, check => estimate(cases, check)))
   }
 
   splits = checks.map(check => split_by(check, cases)).sorted_by(split => split.difficulty)
   var search = Search.new(cases)
   everyone = members(cases, _ => true)
-  cheapest(checks, difficulty, check => search.cost_after(splits, everyone, split_by(check, cases)))
+  cheapest(
+    costs_of(
+      checks,
+      difficulty,
+      check => search.cost_after(splits, everyone, split_by(check, cases)),
+    )
+  )
 }
 
-fn cheapest(checks: [Check], difficulty: Int, cost_of: fn(Check) -> Int) -> Size {
-  claim result < checks.size and checks[result].difficulty == difficulty
+// A check that's too hard to ask yet has no cost.
+inline fn costs_of(checks: [Check], difficulty: Int, cost_of: fn(Check) -> Int) -> List<Int?> {
+  checks.map(check => if check.difficulty == difficulty { some(cost_of(check)) } else { none })
+}
+
+// Returns the position of the first of the lowest costs.
+fn cheapest(costs: [Int?]) -> Size {
+  claim result < costs.size and costs[result] is some(lowest) and every at, other in costs {
+    if other is some(cost) { (lowest, result) <= (cost, at) }
+  }
 
   var best: Size? = none, lowest_cost = 0
-  for at, check in checks {
-    if check.difficulty != difficulty { continue }
-    cost = cost_of(check)
+  for at, known in costs {
+    invariant if best is some(chosen) { chosen < at and costs[chosen] == lowest_cost }
+    invariant every done in 0..at {
+      if costs[done] is some(cost) {
+        best is some(chosen) and (lowest_cost, chosen) <= (cost, done)
+      }
+    }
+
+    cost = known else continue
     if best is none or cost < lowest_cost {
       best = at
       lowest_cost = cost
@@ -38,10 +73,42 @@ fn cheapest(checks: [Check], difficulty: Int, cost_of: fn(Check) -> Int) -> Size
   best else panic("a check has this difficulty")
 }
 
+fn estimate(cases: [Case], check: Check) -> Int {
+  claim result == left_mixed(cases, check)
+
+  proof sides_add_up(cases, check)
+  mixed_pairs(cases, check, true) + mixed_pairs(cases, check, false)
+}
+
+spec fn mixed_on_side(cases: [Case], check: Check, answer: Bool) -> Int {
+  last = cases.last() else return 0
+  earlier = cases[..cases.size - 1]
+  mixed_on_side(earlier, check, answer)
+    + if last.signs.has(check.question) != answer {
+      0
+    } else {
+      earlier.count(case => case.signs.has(check.question) == answer and case.ending != last.ending)
+    }
+}
+
+proof fn sides_add_up(cases: [Case], check: Check) {
+  claim left_mixed(cases, check)
+    == mixed_on_side(cases, check, true) + mixed_on_side(cases, check, false)
+}
+
 // Among the cases that give this answer, counts the pairs that need different endings.
 fn mixed_pairs(cases: [Case], check: Check, answer: Bool) -> Int {
+  claim result == mixed_on_side(cases, check, answer)
+
   var seen_by_ending = Map<Ending, Int>(), seen = 0, pairs = 0
-  for case in cases {
+  for at, case in cases {
+    invariant pairs == mixed_on_side(cases[..at], check, answer)
+    invariant every ending: Ending {
+      seen - (seen_by_ending.get(ending) else 0) == cases[..at].count(
+        other => other.signs.has(check.question) == answer and other.ending != ending
+      )
+    }
+
     if case.signs.has(check.question) != answer { continue }
     edit same = seen_by_ending.get_or_insert(case.ending, 0)
     pairs += seen - same

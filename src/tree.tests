@@ -1,3 +1,4 @@
+import random
 import ./models { Signs }
 import ./samples { Sketch, model, signs_of }
 
@@ -98,16 +99,80 @@ test "with up to 12 faults, no easiest-first order asks fewer questions" (sketch
   expect total_questions(device) <= fewest_questions(device.checks, device.cases())
 }
 
+// The letters that stand for this number's bits, from the lowest.
+fn in_binary(number: Int, letters: Str) -> Text {
+  var chosen = ""
+  for bit, letter in letters.bytes {
+    if ((number >> bit) & 1) == 1 { chosen.push_char(Char(letter)) }
+  }
+
+  chosen
+}
+
 test "with more faults than are searched, even splits are still found" {
   // Checks b to f spell a fault's number in binary, and check a singles out one fault.
   faults = List.filled_by(32, number => {
-    var letters = if number == 0 { "a" } else { "" }
-    for bit, letter in "bcdef".bytes {
-      if ((number >> bit) & 1) == 1 { letters.push_char(Char(letter)) }
-    }
-
+    letters = if number == 0 { "a" } else { in_binary(number, "bcdef") }
     "{letters}:{number}"
   })
 
   expect total_questions(model("a1 b1 c1 d1 e1 f1", faults.join(" "))) == 32 * 5
+}
+
+test "with more faults than are searched, those with one remedy needn't be told apart" {
+  // Checks a to d each halve the faults, but z alone settles the remedy of all but one of them.
+  faults = List.filled_by(16, number => {
+    "{in_binary(number, "abcd")}{if number < 5 { "z" } else { "" }}:{if number < 4 { "x" } else { "y" }}"
+  })
+
+  expect outline("a1 b1 c1 d1 z1", faults.join(" ")) == "z(c(y, x), y)"
+}
+
+// The slow, plain version of the estimate.
+fn pairs_left_mixed(cases: [Case], check: Check) -> Int {
+  cases.sum(first => cases.count(second => {
+    first.ending != second.ending
+      and first.signs.has(check.question) == second.signs.has(check.question)
+  }))
+}
+
+// The slow, plain version of the whole tree, from the words of README.md and NOTES.md.
+fn plain_tree(checks: [Check], cases: [Case]) -> Tree {
+  if cases.all(case => case.ending == cases[0].ending) { return :end(cases[0].ending) }
+
+  var options = List<(Int, Int, Int)>()
+  for at, check in checks {
+    (yes, no) = sides(cases, check)
+    if yes.is_empty() or no.is_empty() { continue }
+    cost = if cases.size > 12 {
+      pairs_left_mixed(cases, check)
+    } else {
+      fewest_questions(checks, yes) + fewest_questions(checks, no)
+    }
+
+    options.push((check.difficulty, cost, at))
+  }
+
+  best = checks[(options.min() else panic("some check tells different endings apart")).2]
+  (yes, no) = sides(cases, best)
+  if_yes = plain_tree(checks, yes)
+  if_no = plain_tree(checks, no)
+  if if_yes == if_no { if_yes } else { :ask(best, if_yes, if_no) }
+}
+
+fn sides(cases: [Case], check: Check) -> (List<Case>, List<Case>) {
+  (
+    cases.filter(case => case.signs.has(check.question)),
+    cases.filter(case => not case.signs.has(check.question)),
+  )
+}
+
+// A Sketch seldom has enough faults that can be told apart to reach the estimate.
+test "on both sides of 12 faults, the tree is the plain version's" {
+  var rng = random.new(each(0..8))
+  count = each(3, 11, 12, 13, 14, 30)
+  checks = "abcdef".char_list().map(letter => "{letter}{1 + rng.below(5) / 4}")
+  faults = List.filled_by(count, _ => "{in_binary(rng.below(64), "abcdef")}:{rng.below(5)}")
+  device = model(checks.join(" "), faults.join(" "))
+  expect for_model(device).outline() == plain_tree(device.checks, device.cases()).outline()
 }

@@ -38,6 +38,13 @@ test "a question can't be repeated by adding or dropping a space" {
   expect mistake_after("Silent?", again) == "the question \"{again}\" is listed twice"
 }
 
+test "case is ignored in any alphabet, and so is how an accent was typed" {
+  again = each("écho", "E\u{301}cho")
+  expect read(sample.replace("Filter", "Écho").replace("Battery", again)) fails Mistake {
+    message: "the fault \"{again}\" is listed twice",
+  }
+}
+
 test "a misspelled name is refused" {
   expect mistake_after(`"wax"]`, `"wux"]`) == `model "Pebble" names the unknown check "wux"`
   expect mistake_after(`["wax"`, `["wux"`) == `fault "Filter" names the unknown check "wux"`
@@ -56,7 +63,19 @@ test "a fault needs a model, and so does the table" {
 
 test "text that wouldn't fit on a line of the deck is refused" {
   text = each("", " a", `a\u00a0`, `a\nYes: go to 2`, `a\rb`, `a\u0085b`, `a\u2028b`)
-  expect mistake_after(each("Any wax?", "Halo", "New filter."), text).contains("must be one line")
+  field = each("Any wax?", "Halo", "New filter.", "Battery", "silent")
+  expect mistake_after(field, text).contains("must be one line")
+}
+
+test "a line has no control character or line break, and no space of any kind at either end" {
+  for code in 0..=0x3000 {
+    char = Char.of(u32(code)) else panic("surrogates come later")
+    is_barred = code is 0..=0x1f | 0x7f..=0x9f | 0x2028 | 0x2029
+    is_space = code is 0x20 | 0xa0 | 0x1680 | 0x2000..=0x200a | 0x202f | 0x205f | 0x3000
+    expect is_line("a{char}b") == not is_barred
+    expect is_line("{char}b") == not (is_barred or is_space)
+    expect is_line("a{char}") == not (is_barred or is_space)
+  }
 }
 
 test "a damaged table is read or refused, and never panics" (position: u16, new_byte: u8?) {

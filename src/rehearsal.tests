@@ -43,6 +43,25 @@ test "a call that repeats a question, or asks one that the model lacks, is refus
   expect walk_every_fault("", [model("a1", "a:x")]) fails :wrong_call("M", "a:x")
 }
 
+test "the real reader reports a repeated or missing check, though the endings are right" {
+  cards = """
+    HEARING AID HELP CARDS
+    Start at 1 for M
+    Card 1: {each("a", "b")}
+      Yes: go to 2
+      No: go to 2
+    Card 2: a
+      Yes: go to 3
+      No: go to 4
+    Remedy 3: x
+    Remedy 4: y
+    """
+
+  models = [model("a1", "a:x -:y")]
+  expect walk_every_fault(cards, models) fails :wrong_call("M", "a:x")
+  expect walk_every_fault(cards.replace("Start at 1", "Start at 2"), models) succeeds
+}
+
 // The deck is built for other difficulties than the walk knows, so its endings are all right.
 fn walk_misjudged(built_for: Str, checks: Str, faults: Str) -> List<List<Call>> {
   walk_every_fault(printed([model(built_for, faults)]), [model(checks, faults)])

@@ -8,7 +8,7 @@ import random
 import subprocess
 import sys
 import time
-from collections import Counter
+from collections import Counter, defaultdict
 from pathlib import Path
 
 ROOT = Path(__file__).resolve().parent.parent
@@ -48,34 +48,54 @@ def build(name, table):
 
 
 def calls(table, deck):
-    """Yields each model's checks by their questions, a fault's call, and the remedy that it's due."""
+    """Yields each model's checks by their questions, and for each of its faults the questions that
+    get a yes, the call, and the remedy that it's due."""
     for model in table["models"]:
         own = {check["name"]: check for check in table["checks"] if check["name"] in model["checks"]}
         by_question = {check["question"]: check for check in own.values()}
         faults = [fault for fault in table["faults"] if model["name"] in fault.get("models", [model["name"]])]
         shown = [frozenset(own[sign]["question"] for sign in fault["signs"] if sign in own) for fault in faults]
         counts = Counter(shown)
-        for fault, signs in zip(faults, shown):
-            call = cards.walk(deck, model["name"], signs.__contains__)
-            yield by_question, call, fault["remedy"] if counts[signs] == 1 else None
+        yield by_question, [
+            (signs, cards.walk(deck, model["name"], signs.__contains__), fault["remedy"] if counts[signs] == 1 else None)
+            for fault, signs in zip(faults, shown)
+        ]
+
+
+def endings_left(checks, walked, difficulty):
+    """Returns the easier checks, and the endings that each set of answers to them leaves open."""
+    easier = frozenset(question for question, check in checks.items() if check["difficulty"] < difficulty)
+    left = defaultdict(set)
+    for signs, _, due in walked:
+        left[signs & easier].add(due)
+    return easier, left
 
 
 def judge(table, deck):
     """Checks every rule, and that the calls take every jump, so that no path goes unchecked."""
     jumps = set()
-    for checks, call, due in calls(table, deck):
-        assert call.remedy == due, call
-        assert len(set(call.questions)) == len(call.questions), call
-        difficulties = [checks[question]["difficulty"] for question in call.questions]
-        assert difficulties == sorted(difficulties), call
-        jumps.update(zip(call.numbers, call.numbers[1:]))
+    for checks, walked in calls(table, deck):
+        below = {level: endings_left(checks, walked, level) for level in {c["difficulty"] for c in checks.values()}}
+        for signs, call, due in walked:
+            assert call.remedy == due, call
+            assert len(set(call.questions)) == len(call.questions), call
+            difficulties = [checks[question]["difficulty"] for question in call.questions]
+            assert difficulties == sorted(difficulties), call
+            for easier, left in map(below.get, set(difficulties)):
+                assert len(left[signs & easier]) > 1, f"easier checks would have settled {call}"
+            jumps.update(zip(call.numbers, call.numbers[1:]))
     assert len(jumps) == 2 * sum(isinstance(entry, cards.Card) for entry in deck.entries.values())
     assert len(set(deck.entries.values())) == len(deck.entries), "identical endings aren't shared"
 
 
 def effort(table, deck):
     """Returns the number of questions that all the faults are asked, and their total difficulty."""
-    asked = [checks[q]["difficulty"] for checks, call, _ in calls(table, deck) for q in call.questions]
+    asked = [
+        checks[question]["difficulty"]
+        for checks, walked in calls(table, deck)
+        for _, call, _ in walked
+        for question in call.questions
+    ]
     return len(asked), sum(asked)
 
 
@@ -93,3 +113,21 @@ for name, signs_by_fault, check_count, model_count, levels in [
 ]:
     large = make_table(signs_by_fault, check_count, model_count, levels, rng)
     judge(large, build(name, large))
+
+# Each fault has its own list of models, and a few remedies are shared.
+mixed = make_table([rng.sample(range(12), rng.randrange(5)) for _ in range(60)], 12, 8, 3, rng)
+for fault in mixed["faults"]:
+    fault["models"] = rng.sample([model["name"] for model in mixed["models"]], rng.randrange(1, 9))
+    fault["remedy"] = rng.choice(["Dry it.", "Dry  it.", "dry it.", "Charge it."])
+judge(mixed, build("faults of some models", mixed))
+
+# Words that look like the deck's own lines, or like JSON, and every character that a line may have.
+WORDS = [cards.TITLE, cards.REFERRAL, "Start at 1 for for", "Card 1: x", "Yes: go to 2", "7", ': "{\\}"']
+CODES = [*range(0x20, 0x7F), *range(0xA0, 0x2028), *range(0x202A, 0xD800), *range(0xE000, 0x110000)]
+WORDS += ["<" + "".join(map(chr, CODES)) + ">", "\ufeff", "\u200b"]
+odd = {
+    "checks": [{"name": words, "question": words, "difficulty": 0} for words in WORDS],
+    "models": [{"name": words, "checks": WORDS if words == "7" else []} for words in WORDS],
+    "faults": [{"name": f"Fault {at}", "signs": [words], "remedy": words} for at, words in enumerate(WORDS)],
+}
+judge(odd, build("odd words", odd))

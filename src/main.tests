@@ -2,13 +2,18 @@
 import server/scenarios {
   CommandResult, check_all_or_nothing, check_concurrent, read_file, run_command, write_file,
 }
-import ./old_reader { OldReader }
+import ./old_reader { Call, OldReader }
 
 const example_table: [u8] = embed "../examples/faults.json"
 const example_deck: [u8] = embed "../examples/deck.txt"
 const example_report: [u8] = embed "../examples/report.txt"
 
 const small_table = `{"checks": [], "models": [{"name": "Écho", "checks": []}], "faults": []}`
+
+const one_fault = small_table.replace(
+  `"faults": []`,
+  `"faults": [{"name": "Flat", "signs": [], "remedy": "Charge it."}]`,
+)
 
 fn with_tool(scene: fn()) {
   files = [("faults", example_table), ("small", small_table.bytes), ("deck", "old".bytes)]
@@ -36,6 +41,22 @@ test "a model with no faults starts at the specialist" with scenarios {
   })
 }
 
+test "a fault that needs no question has no hardest check" with scenarios {
+  with_tool(() => {
+    write_file("one", one_fault)
+    expect run_command("one deck").stdout == """
+      Écho: 1 fault, 0 to a specialist
+      Fault  Path  Hardest  Ending
+      Flat   1           -  Charge it.
+
+      """
+  })
+}
+
+test "a missing argument is a problem with the arguments" with scenarios {
+  with_tool(() => expect run_command("faults").exit_code == 2)
+}
+
 test "a table or a file that's wrong is reported, and the old deck is kept" with scenarios {
   with_tool(() => {
     write_file("empty", `{"checks": [], "models": [], "faults": []}`)
@@ -55,6 +76,18 @@ test "a deck that fails in the old reader isn't saved" with scenarios {
       "no deck was saved, because the old reader didn't walk each fault once",
     )
   )
+}
+
+test "a deck with a wrong call isn't saved, and the fault is named" with scenarios {
+  OldReader.walk.answer_next([[Call { numbers: [1], questions: [], remedy: none }]])
+  with_tool(() => {
+    write_file("one", one_fault)
+    expect_refusal(
+      "one deck",
+      3,
+      `no deck was saved, because the old reader went wrong for "Flat" on "Écho"`,
+    )
+  })
 }
 
 test "whatever fails, the deck is the old one or the new one" with scenarios {

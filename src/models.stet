@@ -36,6 +36,13 @@ pub fn Model.cases(self) -> List<Case> {
 pub fn Model.look_alikes(self) -> List<Size?> {
   claim result.size == @faults.size
   claim every at, found in result { (found is not none) == has_look_alike(self, at) }
+  claim every at, found in result {
+    if found is some(other) {
+      other != at
+        and other < @faults.size
+        and answer_alike(@checks, @faults[other].signs, @faults[at].signs)
+    }
+  }
 
   answers = @faults.map(fault => answers_to(@checks, fault.signs))
   List.filled_by(answers.size, at => find_other_copy(answers, at))
@@ -51,6 +58,9 @@ pub fn answers_to(checks: [Check], signs: Signs) -> List<Bool> {
 fn find_other_copy(rows: [List<Bool>], at: Size) -> Size? {
   require at < rows.size
   claim (result is not none) == any other, row in rows { other != at and row == rows[at] }
+  claim if result is some(other) {
+    other != at and other < rows.size and rows[other] == rows[at]
+  }
 
   for other, row in rows {
     if other != at and row == rows[at] { return other }

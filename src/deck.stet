@@ -43,7 +43,11 @@ pub spec fn paths_from(cards: [Card], jump: Jump) -> Tree {
 
 spec fn serves(cards: [Card], start: Start, model: Model) -> Bool {
   paths = paths_from(cards, start.first)
-  start.model == model.name and paths.asks_fairly(model) and paths.settles_faults(model)
+  start.model == model.name
+    and paths.asks_fairly(model)
+    and paths.settles_faults(model)
+    and paths.has_only_listed_paths(model)
+    and paths.every_answer_matters()
 }
 
 // Rules 1 to 4 and 6, for each of the models.

@@ -43,9 +43,41 @@ pub spec fn Tree.settles_faults(self, model: Model) -> Bool {
   }
 }
 
+// The two callers are asked the same questions, give the same answers and get the same ending.
+spec fn Tree.share_a_path(self, first: Signs, second: Signs) -> Bool {
+  match self {
+    :end(_) => true
+    :ask(check, yes, no) => first.has(check.question) == second.has(check.question)
+      and if first.has(check.question) {
+        yes.share_a_path(first, second)
+      } else {
+        no.share_a_path(first, second)
+      }
+  }
+}
+
+// A caller whose fault isn't listed takes the path of one that is, so walking the listed faults
+// tries every path. If none is listed, everyone goes straight to a specialist.
+pub spec fn Tree.has_only_listed_paths(self, model: Model) -> Bool {
+  if model.faults.size == 0 { return self == :end(:specialist) }
+  every signs: Signs {
+    any fault in model.faults { @share_a_path(signs, fault.signs) }
+  }
+}
+
+// No question has the same thing after either answer.
+pub spec fn Tree.every_answer_matters(self) -> Bool {
+  match self {
+    :end(_) => true
+    :ask(_, yes, no) => yes != no and yes.every_answer_matters() and no.every_answer_matters()
+  }
+}
+
 pub fn for_model(model: Model) -> Tree {
   claim result.asks_fairly(model)
   claim result.settles_faults(model)
+  claim result.has_only_listed_paths(model)
+  claim result.every_answer_matters()
 
   grow(model.checks, model.cases())
 }
@@ -71,6 +103,14 @@ fn grow(checks: [Check], cases: [Case]) -> Tree {
   claim every signs: Signs { is_easiest_first(result.asked(signs)) }
   claim every case in cases { result.ending(case.signs) == case.ending }
   claim every case in cases { asks_only_as_needed(result, checks, cases, case) }
+  claim result.every_answer_matters()
+  claim if cases.size == 0 {
+    result == :end(:specialist)
+  } else {
+    every signs: Signs {
+      any case in cases { result.share_a_path(signs, case.signs) }
+    }
+  }
 
   first = cases.first() else return :end(:specialist)
   if cases.all(case => case.ending == first.ending) { return :end(first.ending) }

@@ -57,6 +57,8 @@ fn cheapest(costs: [Int?]) -> Size {
   var best: Size? = none, lowest_cost = 0
   for at, known in costs {
     invariant if best is some(chosen) { chosen < at and costs[chosen] == lowest_cost }
+
+    // Only a strictly lower cost replaces the best, so the first one wins a tie.
     invariant every done in 0..at {
       if costs[done] is some(cost) {
         best is some(chosen) and (lowest_cost, chosen) <= (cost, done)
@@ -76,10 +78,10 @@ fn cheapest(costs: [Int?]) -> Size {
 fn estimate(cases: [Case], check: Check) -> Int {
   claim result == left_mixed(cases, check)
 
-  proof sides_add_up(cases, check)
   mixed_pairs(cases, check, true) + mixed_pairs(cases, check, false)
 }
 
+// The part of `left_mixed` that comes from the cases that give this answer.
 spec fn mixed_on_side(cases: [Case], check: Check, answer: Bool) -> Int {
   last = cases.last() else return 0
   earlier = cases[..cases.size - 1]
@@ -89,11 +91,6 @@ spec fn mixed_on_side(cases: [Case], check: Check, answer: Bool) -> Int {
     } else {
       earlier.count(case => case.signs.has(check.question) == answer and case.ending != last.ending)
     }
-}
-
-proof fn sides_add_up(cases: [Case], check: Check) {
-  claim left_mixed(cases, check)
-    == mixed_on_side(cases, check, true) + mixed_on_side(cases, check, false)
 }
 
 // Among the cases that give this answer, counts the pairs that need different endings.

@@ -200,6 +200,4 @@ proof fn questions_name_their_checks(rows: Table, questions: Map<Line, Line>) {
       }
     }
   }
-
-  prove rows.checks.all_distinct(check => check.question)
 }

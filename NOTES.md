@@ -7,7 +7,8 @@
 - **Which wins when a path can be short or easy, but not both?** Easy does. A caller may answer
   several easy questions to be spared one awkward check.
 - **Can a fault show a sign only sometimes?** Not here. A fault answers yes to the checks that it
-  lists, and no to all the others. List such a fault once for each way that it shows.
+  lists, and no to all the others. List such a fault once for each way that it shows. On a
+  model that can't tell those ways apart, they then go to a specialist, as the first question says.
 - **What about a caller whose fault isn't in the table?** The cards stop once one ending is left,
   and don't confirm it, so that caller gets the ending of a listed fault with the same answers.
 
@@ -28,6 +29,7 @@
 - A model with one fault starts at its remedy, and a model with none starts at the specialist.
 - A table is refused if it has no models, an unknown field or name, or a fault with an empty
   `models`.
-- It's refused if two questions, or two names of one kind, differ only in case or spacing.
+- It's refused if two questions, or two names of one kind, differ only in case or spacing, as
+  "Halo 2" and "halo2" do.
 - Names, questions and remedies are one line each, not empty, and have no space at either end.
 - An existing deck is replaced, but the table is never overwritten.

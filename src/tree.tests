@@ -168,8 +168,8 @@ fn sides(cases: [Case], check: Check) -> (List<Case>, List<Case>) {
 }
 
 // A Sketch seldom has enough faults that can be told apart to reach the estimate.
-test "on both sides of 12 faults, the tree is the plain version's" {
-  var rng = random.new(each(0..8))
+test "on both sides of 12 faults, the tree is the plain version's" (seed: u64) {
+  var rng = random.new(seed)
   count = each(3, 11, 12, 13, 14, 30)
   checks = "abcdef".char_list().map(letter => "{letter}{1 + rng.below(5) / 4}")
   faults = List.filled_by(count, _ => "{in_binary(rng.below(64), "abcdef")}:{rng.below(5)}")

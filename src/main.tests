@@ -53,6 +53,33 @@ test "a fault that needs no question has no hardest check" with scenarios {
   })
 }
 
+test "nobody does a check just to choose between two referrals" with scenarios {
+  with_tool(() => {
+    write_file(
+      "referrals",
+      """
+        \{"checks": [\{"name": "wax", "question": "Open the cover. Any wax?", "difficulty": 5}],
+        "models": [\{"name": "Pebble", "checks": ["wax"]}],
+        "faults": [
+          \{"name": "Clogged", "signs": ["wax"], "remedy": "Refer the caller to a specialist."},
+          \{"name": "Muted", "signs": [], "remedy": "Unmute it."},
+          \{"name": "Flat", "signs": [], "remedy": "Charge it."}]}
+        """,
+    )
+
+    expect run_command("referrals deck").stdout == """
+      Pebble: 3 faults, 3 to a specialist
+      Fault    Path  Hardest  Ending
+      Clogged  1           -  Refer the caller to a specialist.
+      Muted    1           -  Specialist: can't be told from "Flat"
+      Flat     1           -  Specialist: can't be told from "Muted"
+
+      """
+    expect read_file("deck")
+      == "HEARING AID HELP CARDS\n\nStart at 1 for Pebble\n\nSpecialist 1: Refer the caller to a specialist.\n"
+  })
+}
+
 test "a missing argument is a problem with the arguments" with scenarios {
   with_tool(() => expect run_command("faults").exit_code == 2)
 }

@@ -1,6 +1,7 @@
 // Writes a deck in the form that legacy/cards.py reads.
 import ./deck { Card, Deck, Jump, jump_forward, lands_below, paths_from }
 import ./models { Check, Ending }
+import ./rules { words_of }
 import ./tree { Tree }
 
 // A deck as the support line sees it, with numbers for jumps. The first entry is number 1.
@@ -11,7 +12,10 @@ type Entry = card(check: Check, yes: Int, no: Int) | end(Ending)
 // The text is this deck, numbered and laid out for the old reader, and nothing else.
 pub spec fn prints(text: [u8], cards: Deck) -> Bool {
   any sheet: Sheet {
-    text == sheet.layout() and sheet.has_paths_of(cards) and sheet.is_tidy()
+    text == sheet.layout()
+      and sheet.has_paths_of(cards)
+      and sheet.is_tidy()
+      and sheet.endings_differ()
   }
 }
 
@@ -26,8 +30,10 @@ spec fn Entry.layout(self, number: Int) -> [u8] {
   match self {
     :card(check, yes, no) =>
       "\nCard {number}: {check.question}\n  Yes: go to {yes}\n  No: go to {no}\n".bytes
-    :end(:remedy(remedy)) => "\nRemedy {number}: {remedy}\n".bytes
-    :end(:specialist) => "\nSpecialist {number}: Refer the caller to a specialist.\n".bytes
+    :end(ending) => match ending {
+      :remedy(_) => "\nRemedy {number}: {words_of(ending)}\n".bytes
+      :specialist => "\nSpecialist {number}: {words_of(ending)}\n".bytes
+    }
   }
 }
 
@@ -54,6 +60,15 @@ spec fn Sheet.is_tidy(self) -> Bool {
   @entries.all_distinct(entry => entry) and every at, entry in @entries {
     if entry is :card(_, yes, no) {
       at + 1 < yes <= @entries.size and at + 1 < no <= @entries.size
+    }
+  }
+}
+
+// No two endings have the same words, so no question just chooses between two copies of one.
+spec fn Sheet.endings_differ(self) -> Bool {
+  every at, entry in @entries {
+    every earlier in @entries[..at] {
+      if entry is :end(ending) and earlier is :end(other) { words_of(ending) != words_of(other) }
     }
   }
 }
@@ -101,6 +116,7 @@ fn Entry.text(self, number: Int) -> Text {
 fn Sheet.new(cards: Deck) -> Sheet {
   claim result.has_paths_of(cards)
   claim result.is_tidy()
+  claim result.endings_differ()
 
   numbers = Numbers.new(cards)
   count = cards.cards.size

@@ -14,6 +14,14 @@ pub spec fn has_look_alike(model: Model, at: Int) -> Bool {
   }
 }
 
+// All that a caller hears of an ending.
+pub spec fn words_of(ending: Ending) -> Text {
+  match ending {
+    :remedy(remedy) => remedy
+    :specialist => "Refer the caller to a specialist."
+  }
+}
+
 // Rules 3 and 4: where the call about this fault has to end.
 pub spec fn due_ending(model: Model, at: Int) -> Ending {
   require 0 <= at < model.faults.size

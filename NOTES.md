@@ -25,7 +25,8 @@
 ## Other rules
 - Among equally easy and equally good questions, the one that's first in the table is asked.
 - A question isn't asked if the same thing would follow either answer.
-- Remedies share an ending only if their text is exactly the same.
+- Remedies share an ending only if their text is exactly the same. The remedy "Refer the caller to
+  a specialist." is the specialist's ending.
 - A model with one fault starts at its remedy, and a model with none starts at the specialist.
 - A table is refused if it has no models, an unknown field or name, or a fault with an empty
   `models`.

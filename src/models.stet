@@ -12,8 +12,16 @@ pub data Fault { name: Text, signs: Signs, remedy: Text }
 // The checks that can be made on a model, and the faults that it can have.
 pub data Model { name: Text, checks: List<Check>, faults: List<Fault> }
 
-// How a call ends. Faults that have the same remedy share an ending.
-pub type Ending = remedy(Text) | specialist
+// What the caller hears at the specialist's ending.
+pub const referral = "Refer the caller to a specialist."
+
+// How a call ends. Endings that have the same words are equal, so they're shared.
+pub type Ending = remedy(Advice) | specialist
+pub type Advice = Text where it != referral
+
+fn ending_for(remedy: Text) -> Ending {
+  if remedy == referral { :specialist } else { :remedy(remedy) }
+}
 
 // A fault as the cards see it: how its caller answers, and where the call has to end.
 pub data Case { signs: Signs, ending: Ending }
@@ -28,7 +36,7 @@ pub fn Model.cases(self) -> List<Case> {
   look_alikes = @look_alikes()
   List.filled_by(@faults.size, at => Case {
     signs: @faults[at].signs,
-    ending: if look_alikes[at] is none { :remedy(@faults[at].remedy) } else { :specialist },
+    ending: if look_alikes[at] is none { ending_for(@faults[at].remedy) } else { :specialist },
   })
 }
 

@@ -1,6 +1,6 @@
 // Writes a deck in the form that legacy/cards.py reads.
 import ./deck { Card, Deck, Jump, jump_forward, lands_below, paths_from }
-import ./models { Check, Ending }
+import ./models { Check, Ending, referral }
 import ./rules { words_of }
 import ./tree { Tree }
 
@@ -109,7 +109,7 @@ fn Entry.text(self, number: Int) -> Text {
     :card(check, yes, no) =>
       "\nCard {number}: {check.question}\n" + "  Yes: go to {yes}\n" + "  No: go to {no}\n"
     :end(:remedy(remedy)) => "\nRemedy {number}: {remedy}\n"
-    :end(:specialist) => "\nSpecialist {number}: Refer the caller to a specialist.\n"
+    :end(:specialist) => "\nSpecialist {number}: {referral}\n"
   }
 }
 

@@ -81,7 +81,7 @@ fn check_calls(model: Model, calls: [Call]) {
 
   judge = Judge.new(model)
   for at, call in calls {
-    if not judge.is_fair(at, call) or ending_of(call) != judge.cases[at].ending {
+    if not judge.is_fair(at, call) or not ends_at(call, judge.cases[at].ending) {
       fail Problem.wrong_call(model.name, model.faults[at].name)
     }
   }
@@ -163,6 +163,9 @@ fn Judge.needs(self, at: Size, difficulty: Int) -> Bool {
   false
 }
 
-fn ending_of(call: Call) -> Ending {
-  if call.remedy is some(remedy) { :remedy(remedy) } else { :specialist }
+fn ends_at(call: Call, ending: Ending) -> Bool {
+  match ending {
+    :remedy(remedy) => call.remedy is some(given) and given == remedy
+    :specialist => call.remedy is none
+  }
 }

@@ -131,7 +131,8 @@ test "in the old reader, a fault gets its remedy unless another answers alike" (
     for at, fault in device.faults {
       shown = fault.signs.intersection(available)
       alike = device.faults.count(other => other.signs.intersection(available) == shown)
-      expect calls[number][at].remedy == if alike == 1 { some(fault.remedy) } else { none }
+      is_referred = alike > 1 or fault.remedy == "Refer the caller to a specialist."
+      expect calls[number][at].remedy == if is_referred { none } else { some(fault.remedy) }
     }
   }
 }

@@ -21,7 +21,7 @@ fn section(model: Model, calls: [Call]) -> Text {
       model.faults[at].name,
       call.numbers.map(number => "{number}").join(" > "),
       hardest(call, difficulties),
-      call.remedy else referral(model, look_alike),
+      call.remedy else why_referred(model, at, look_alike),
     ])
   }
 
@@ -33,7 +33,8 @@ fn hardest(call: Call, difficulties: Map<Text, Int>) -> Text {
   if asked.max() is some(difficulty) { "{difficulty}" } else { "-" }
 }
 
-fn referral(model: Model, look_alike: Size?) -> Text {
-  other = look_alike else panic("only a fault with a look-alike is referred")
+// A fault with no look-alike is referred because its own remedy says so.
+fn why_referred(model: Model, at: Size, look_alike: Size?) -> Text {
+  other = look_alike else return model.faults[at].remedy
   "Specialist: can't be told from \"{model.faults[other].name}\""
 }

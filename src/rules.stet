@@ -22,11 +22,17 @@ pub spec fn words_of(ending: Ending) -> Text {
   }
 }
 
-// Rules 3 and 4: where the call about this fault has to end.
+// Rules 3 and 4: where the call about this fault has to end. A fault's own remedy may be the
+// referral.
 pub spec fn due_ending(model: Model, at: Int) -> Ending {
   require 0 <= at < model.faults.size
 
-  if has_look_alike(model, at) { :specialist } else { :remedy(model.faults[at].remedy) }
+  remedy = model.faults[at].remedy
+  if has_look_alike(model, at) or remedy == words_of(:specialist) {
+    :specialist
+  } else {
+    :remedy(remedy)
+  }
 }
 
 // Rule 1.

@@ -22,7 +22,14 @@ pub fn model(checks: Str, faults: Str, name: Str = "M") -> Model {
 // A model to be generated. It has few checks, difficulties and remedies, so that they often clash.
 pub data Sketch { difficulties: [Level?; 5], faults: List<([Bool; 5], Remedy)> }
 pub type Level = Int where 1 <= it <= 3
-pub type Remedy = dry | clean | charge | refit
+
+pub table Remedy | words: Str {
+  dry            | "dry"
+  clean          | "clean"
+  charge         | "charge"
+  refit          | "refit"
+  refer          | "Refer the caller to a specialist."
+}
 
 pub const questions: List<Text> = ["a", "b", "c", "d", "e"]
 
@@ -36,7 +43,7 @@ pub fn Sketch.model(self, name: Str = "M") -> Model {
     model.faults.push(Fault {
       name: "fault {number}",
       signs: signs_of(answers),
-      remedy: remedy.name,
+      remedy: remedy.words,
     })
   }
 

@@ -56,9 +56,10 @@ def calls(table, deck):
         faults = [fault for fault in table["faults"] if model["name"] in fault.get("models", [model["name"]])]
         shown = [frozenset(own[sign]["question"] for sign in fault["signs"] if sign in own) for fault in faults]
         counts = Counter(shown)
+        remedies = [None if fault["remedy"] == cards.REFERRAL else fault["remedy"] for fault in faults]
         yield by_question, [
-            (signs, cards.walk(deck, model["name"], signs.__contains__), fault["remedy"] if counts[signs] == 1 else None)
-            for fault, signs in zip(faults, shown)
+            (signs, cards.walk(deck, model["name"], signs.__contains__), remedy if counts[signs] == 1 else None)
+            for remedy, signs in zip(remedies, shown)
         ]
 
 
@@ -118,7 +119,7 @@ for name, signs_by_fault, check_count, model_count, levels in [
 mixed = make_table([rng.sample(range(12), rng.randrange(5)) for _ in range(60)], 12, 8, 3, rng)
 for fault in mixed["faults"]:
     fault["models"] = rng.sample([model["name"] for model in mixed["models"]], rng.randrange(1, 9))
-    fault["remedy"] = rng.choice(["Dry it.", "Dry  it.", "dry it.", "Charge it."])
+    fault["remedy"] = rng.choice(["Dry it.", "Dry  it.", "dry it.", "Charge it.", cards.REFERRAL])
 judge(mixed, build("faults of some models", mixed))
 
 # Words that look like the deck's own lines, or like JSON, and every character that a line may have.

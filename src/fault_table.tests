@@ -38,6 +38,15 @@ test "a question can't be repeated by adding or dropping a space" {
   expect mistake_after("Silent?", again) == "the question \"{again}\" is listed twice"
 }
 
+test "a question can't be repeated by adding a character that isn't seen" {
+  again = each("Any wax?\u{200b}", "\u{feff}Any wax?", "Any w\u{ad}ax?")
+  expect mistake_after("Silent?", again) == "the question \"{again}\" is listed twice"
+}
+
+test "a question or a remedy that would be printed as a blank is refused" {
+  expect mistake_after(each("Any wax?", "New filter."), "\u{200b}").contains("must be one line")
+}
+
 test "case is ignored in any alphabet, and so is how an accent was typed" {
   again = each("écho", "E\u{301}cho")
   expect read(sample.replace("Filter", "Écho").replace("Battery", again)) fails Mistake {

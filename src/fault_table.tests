@@ -47,6 +47,49 @@ test "a question or a remedy that would be printed as a blank is refused" {
   expect mistake_after(each("Any wax?", "New filter."), "\u{200b}").contains("must be one line")
 }
 
+// Any of the characters that Unicode says leave no mark. The range is drawn first, so that the
+// longest doesn't crowd out the others.
+data Blank { is_space: Bool, range: u8, offset: u16 }
+
+fn Blank.char(self) -> Char {
+  property = if @is_space { "White_Space" } else { "Default_Ignorable_Code_Point" }
+  ends = unicode.property_ranges(property) else panic("Unicode has this property")
+  at = Int(@range) % (ends.size / 2) * 2
+  code = ends[at] + Int(@offset) % (ends[at + 1] - ends[at] + 1)
+  Char.of(u32(code)) else panic("no surrogate has this property")
+}
+
+// The checks, questions, models and faults each have a second name, which is free to change.
+table Renamed | first: Str | second: Str {
+  check       | "wax"      | "silent"
+  question    | "Any wax?" | "Silent?"
+  model       | "Pebble"   | "Halo"
+  fault       | "Filter"   | "Battery"
+}
+
+fn read_with(before: Str, after: Text) -> List<Model> {
+  read(sample.replace(json.encode(before), json.encode(after)))
+}
+
+test "only a character that's seen makes a new name or question" (
+  renamed: Renamed,
+  blanks: List<(u8, Blank)>,
+) {
+  var chars = renamed.first.char_list()
+  for (at, blank) in blanks { chars.insert(Int(at) % (chars.size + 1), blank.char()) }
+  again = chars.map(char => "{char}").join("")
+  expect read_with(renamed.second, again) fails Mistake { .. }
+
+  if is_line(again) {
+    expect read_with(renamed.second, again + each("2", "+", "é", "耳")) succeeds
+  }
+}
+
+test "every name, question and remedy has a character that's seen" (blanks: List<Blank>) {
+  field = each("silent", "Silent?", "Halo", "Battery", "New filter.")
+  expect read_with(field, blanks.map(blank => "{blank.char()}").join("")) fails Mistake { .. }
+}
+
 test "case is ignored in any alphabet, and so is how an accent was typed" {
   again = each("écho", "E\u{301}cho")
   expect read(sample.replace("Filter", "Écho").replace("Battery", again)) fails Mistake {

@@ -30,7 +30,8 @@
 - A model with one fault starts at its remedy, and a model with none starts at the specialist.
 - A table is refused if it has no models, an unknown field or name, or a fault with an empty
   `models`.
-- It's refused if two questions, or two names of one kind, differ only in case or spacing, as
-  "Halo 2" and "halo2" do.
-- Names, questions and remedies are one line each, not empty, and have no space at either end.
+- It's refused if two questions, or two names of one kind, differ only in case, spacing or invisible
+  characters, as "Halo 2" and "halo2" do.
+- Names, questions and remedies are one line each, with something visible in it and no space at
+  either end.
 - An existing deck is replaced, but the table is never overwritten.

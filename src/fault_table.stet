@@ -4,15 +4,18 @@ import unicode
 import ./models { Check, Fault, Model, Signs }
 
 // A deck has one item on each line, and the old reader trims its lines.
-type Line = Text where is_line(it), "must be one line of text, with no space at either end"
+type Line = Text where is_line(it), "must be one line of visible text, with no space at either end"
 
 fn is_line(text: Str) -> Bool {
   for char in text.chars {
     if char is '\0'..='\x1f' | '\x7f'..='\u{9f}' | '\u{2028}' | '\u{2029}' { return false }
   }
 
-  not text.is_empty() and unicode.trim(text) == text
+  text.chars.any(char => not is_blank(char)) and unicode.trim(text) == text
 }
+
+// Pasted text often has characters that aren't seen, such as a soft hyphen or a zero-width space.
+fn is_blank(char: Char) -> Bool { char.is_space() or unicode.is_default_ignorable(char) }
 
 data CheckRow { name: Line, question: Line, difficulty: Int }
 data ModelRow { name: Line, checks: List<Text> }
@@ -161,8 +164,10 @@ fn Table.validate(self) {
   }
 }
 
-// Names that differ only in case or spacing sound alike on the telephone.
-fn as_heard(name: Str) -> Text { unicode.name_key(unicode.words(name).join("")) }
+// Names that differ only in case, spacing or invisible characters sound alike on the telephone.
+fn as_heard(name: Str) -> Text {
+  unicode.name_key(unicode.split_where(name, is_blank).join(""))
+}
 
 // Fails if two names sound alike.
 fn distinct_names(kind: Str, names: [Text]) -> Set<Text> {

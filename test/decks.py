@@ -125,7 +125,7 @@ judge(mixed, build("faults of some models", mixed))
 # Words that look like the deck's own lines, or like JSON, and every character that a line may have.
 WORDS = [cards.TITLE, cards.REFERRAL, "Start at 1 for for", "Card 1: x", "Yes: go to 2", "7", ': "{\\}"']
 CODES = [*range(0x20, 0x7F), *range(0xA0, 0x2028), *range(0x202A, 0xD800), *range(0xE000, 0x110000)]
-WORDS += ["<" + "".join(map(chr, CODES)) + ">", "\ufeff", "\u200b"]
+WORDS += ["<" + "".join(map(chr, CODES)) + ">", "\ufeffa\ufeff", "\u200bb\u200b"]
 odd = {
     "checks": [{"name": words, "question": words, "difficulty": 0} for words in WORDS],
     "models": [{"name": words, "checks": WORDS if words == "7" else []} for words in WORDS],

@@ -5,12 +5,22 @@
   The spec says that faults which can't be separated *always* lead to a specialist, so they do.
   To give the remedy, list the two as one fault.
 - **Which wins when a path can be short or easy, but not both?** Easy does. A caller may answer
-  several easy questions to be spared one awkward check.
+  several easy questions to be spared one awkward check. An easy question can also be asked that
+  spares nobody anything. Dropping those would shorten a few paths, and change some decks.
 - **Can a fault show a sign only sometimes?** Not here. A fault answers yes to the checks that it
-  lists, and no to all the others. List such a fault once for each way that it shows. On a
-  model that can't tell those ways apart, they then go to a specialist, as the first question says.
+  lists, and no to all the others. List such a fault once for each way that it shows, with a
+  different name each time. On a model that can't tell those ways apart, they then go to a
+  specialist, as the first question says, unless `models` gives it just one of them.
 - **What about a caller whose fault isn't in the table?** The cards stop once one ending is left,
   and don't confirm it, so that caller gets the ending of a listed fault with the same answers.
+- **Are "Any wax?" and "Any wax" the same question?** Not here, so a caller may be asked both. The
+  same goes for straight and curly apostrophes, and for look-alike letters of two alphabets.
+  Ignoring punctuation would also refuse "Is it 1.5?" beside "Is it 15?".
+- **Are "Fit a new battery." and "Fit a new battery" the same remedy?** Not here, nor with any other
+  difference, even an invisible one. So a caller may do an awkward check just to choose between
+  them. Such a table could be refused instead.
+- **Should a file that isn't a deck be kept from being replaced?** It isn't, unless it's TABLE. So
+  `helpcards *.json`, in a folder with two tables, replaces the second with the first one's deck.
 
 ## Rules that must always hold
 1. Nobody is asked the same question twice.

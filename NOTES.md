@@ -1,18 +1,6 @@
 # Notes
 
 ## Open questions about the spec
-- **Two faults show the same signs and have the same remedy. Should the caller get that remedy?**
-  The spec says that faults which can't be separated *always* lead to a specialist, so they do.
-  To give the remedy, list the two as one fault.
-- **Which wins when a path can be short or easy, but not both?** Easy does. A caller may answer
-  several easy questions to be spared one awkward check. An easy question can also be asked that
-  spares nobody anything. Dropping those would shorten a few paths, and change some decks.
-- **Can a fault show a sign only sometimes?** Not here. A fault answers yes to the checks that it
-  lists, and no to all the others. List such a fault once for each way that it shows, with a
-  different name each time. On a model that can't tell those ways apart, they then go to a
-  specialist, as the first question says, unless `models` gives it just one of them.
-- **What about a caller whose fault isn't in the table?** The cards stop once one ending is left,
-  and don't confirm it, so that caller gets the ending of a listed fault with the same answers.
 - **Are "Any wax?" and "Any wax" the same question?** Not here, so a caller may be asked both. The
   same goes for straight and curly apostrophes, and for look-alike letters of two alphabets.
   Ignoring punctuation would also refuse "Is it 1.5?" beside "Is it 15?".
@@ -33,6 +21,15 @@
 7. No deck is saved unless the old reader has walked every fault to the right ending.
 
 ## Other rules
+- Faults that look alike go to a specialist, even if they have the same remedy. To give the remedy,
+  list them as one fault.
+- Easy wins over short. A caller may answer several easy questions to be spared one awkward check,
+  and an easy question that spares nobody anything may stay.
+- A fault always shows just the signs that it lists. One that shows in several ways is listed once
+  for each, with a different name each time.
+- A caller whose fault isn't listed takes a listed fault's path. The cards stop once one ending is
+  left, and don't confirm it.
+- Real tables have a few hundred faults at most, and the speed that README.md gives is enough.
 - Among equally easy and equally good questions, the one that's first in the table is asked.
 - A question isn't asked if the same thing would follow either answer.
 - Remedies share an ending only if their text is exactly the same. The remedy "Refer the caller to

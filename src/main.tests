@@ -94,6 +94,13 @@ test "a table or a file that's wrong is reported, and the old deck is kept" with
   })
 }
 
+test "a second table isn't replaced by the first one's deck" with scenarios {
+  with_tool(() => {
+    expect_refusal("faults small", 2, `"small" isn't a deck, so it wasn't replaced`)
+    expect read_file("small") == small_table
+  })
+}
+
 test "a deck that fails in the old reader isn't saved" with scenarios {
   OldReader.walk.answer_next([])
   with_tool(

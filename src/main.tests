@@ -1,7 +1,9 @@
 // These tests run the real main on a simulated machine, with the real Python reader.
 import server/scenarios {
-  CommandResult, check_all_or_nothing, check_concurrent, read_file, run_command, write_file,
+  CommandResult, check_all_or_nothing, check_concurrent, main_host, read_file, read_file_bytes,
+  run_command, write_file,
 }
+import sim
 import ./old_reader { Call, OldReader }
 
 const example_table: [u8] = embed "../examples/faults.json"
@@ -15,14 +17,18 @@ const one_fault = small_table.replace(
   `"faults": [{"name": "Flat", "signs": [], "remedy": "Charge it."}]`,
 )
 
+const small_deck = "HEARING AID HELP CARDS\n\nStart at 1 for Écho\n\nSpecialist 1: Refer the caller to a specialist.\n"
+
+const old_deck = "\r\n  HEARING AID HELP CARDS \r\n\r\nStart at 1 for Breeze\r\n\r\nRemedy 1: Order a new tube.\r\n"
+
 fn with_tool(scene: fn()) {
-  files = [("faults", example_table), ("small", small_table.bytes), ("deck", "old".bytes)]
+  files = [("faults", example_table), ("small", small_table.bytes), ("deck", old_deck.bytes)]
   scenarios.run(main, autostart: false, files: files, scene)
 }
 
 fn expect_refusal(arguments: Str, exit_code: u8, message: Str) {
   expect run_command(arguments) == CommandResult { exit_code, stderr: "helpcards: {message}\n" }
-  expect read_file("deck") == "old"
+  expect read_file("deck") == old_deck
 }
 
 test "the example gives its deck and its report" with scenarios {
@@ -36,8 +42,7 @@ test "a model with no faults starts at the specialist" with scenarios {
   with_tool(() => {
     expect run_command("small deck")
       == CommandResult { stdout: "Écho: 0 faults, 0 to a specialist\n" }
-    expect read_file("deck")
-      == "HEARING AID HELP CARDS\n\nStart at 1 for Écho\n\nSpecialist 1: Refer the caller to a specialist.\n"
+    expect read_file("deck") == small_deck
   })
 }
 
@@ -98,6 +103,72 @@ test "a second table isn't replaced by the first one's deck" with scenarios {
   with_tool(() => {
     expect_refusal("faults small", 2, `"small" isn't a deck, so it wasn't replaced`)
     expect read_file("small") == small_table
+  })
+}
+
+// Files are generated from these, so that many of them are decks or nearly so.
+table Gap | text: Str {
+  space   | " "
+  newline | "\n"
+  windows | "\r\n"
+  tab     | "\t"
+}
+
+table Heading | text: Str {
+  title       | "HEARING AID HELP CARDS"
+  absent      | ""
+  cut_short   | "HEARING AID HELP CARD"
+  lower_case  | "Hearing aid help cards"
+  marked      | "\u{feff}HEARING AID HELP CARDS"
+  second_line | "Notes\nHEARING AID HELP CARDS"
+}
+
+type Gaps = List<Gap> where it.size <= 4
+
+// From the ticket's words, with the whole file in hand.
+fn is_plainly_a_deck(contents: [u8]) -> Bool {
+  first =
+    contents.split('\n').first_where(line => not line.trim_chars(ascii_set(" \t\r")).is_empty())
+  first is some(line) and line.trim_chars(ascii_set(" \r")) == "HEARING AID HELP CARDS".bytes
+}
+
+test "a file is replaced if it's empty or a deck, and only then" (
+  before: Gaps,
+  after: Gaps,
+  rest: List<u8>,
+) with scenarios {
+  start = before.map(gap => gap.text).join("") + each(Heading.all).text
+  contents = concat([start, after.map(gap => gap.text).join(""), rest])
+  with_tool(() => {
+    write_file("file", contents)
+    if contents.is_empty() or is_plainly_a_deck(contents) {
+      expect run_command("small file").exit_code == 0
+      expect read_file("file") == small_deck
+    } else {
+      expect_refusal("small file", 2, `"file" isn't a deck, so it wasn't replaced`)
+      expect read_file_bytes("file") == contents
+    }
+  })
+}
+
+test "a file that's put at DECK while the cards are being made is kept" with scenarios {
+  with_tool(() => {
+    operation = each(1..=16)
+    (outcome, was_walked) = sim.pause_at_file_operation(
+      operation,
+      1m,
+      () => run_command("small deck"),
+      _ => {
+        write_file("deck", "My notes")
+        OldReader.walk.calls.size > 0
+      },
+    )
+
+    if operation == 16 { expect was_walked != false }  // So no earlier operation was left out.
+    if was_walked == false {
+      expect outcome.exit_code == 2
+      expect read_file("deck") == "My notes"
+    }
   })
 }
 

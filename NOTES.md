@@ -7,8 +7,6 @@
 - **Are "Fit a new battery." and "Fit a new battery" the same remedy?** Not here, nor with any other
   difference, even an invisible one. So a caller may do an awkward check just to choose between
   them. Such a table could be refused instead.
-- **Should a file that isn't a deck be kept from being replaced?** It isn't, unless it's TABLE. So
-  `helpcards *.json`, in a folder with two tables, replaces the second with the first one's deck.
 
 ## Rules that must always hold
 1. Nobody is asked the same question twice.
@@ -19,6 +17,8 @@
 6. Easy questions come first, and nobody does an awkward check if easier ones would have settled
    their call.
 7. No deck is saved unless the old reader has walked every fault to the right ending.
+8. A run never destroys a file that holds anything but a deck.
+9. A refused run leaves DECK as it was.
 
 ## Other rules
 - Faults that look alike go to a specialist, even if they have the same remedy. To give the remedy,
@@ -41,4 +41,8 @@
   characters, as "Halo 2" and "halo2" do.
 - Names, questions and remedies are one line each, with something visible in it and no space at
   either end.
-- An existing deck is replaced, but the table is never overwritten.
+- A blank line of DECK has only spaces, tabs and carriage returns. A file of blank lines is neither
+  empty nor a deck, and a tab or a byte-order mark beside the title makes it another line.
+- DECK is judged by what it leads to, so /dev/stdout is refused if it's been sent to a file that
+  already holds something else.
+- A DECK that's TABLE is reported first, then one that isn't a deck, and then a mistake in the table.

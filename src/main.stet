@@ -3,6 +3,7 @@ import cli
 import io
 import system
 import ./deck
+import ./deck_file
 import ./fault_table
 import ./models { Model }
 import ./printing
@@ -48,6 +49,9 @@ spec fn was_walked(models: [Model], text: [u8]) -> Bool {
   }
 }
 
+// Rule 8.
+claim before io.save(to, _) { last deck_file.is_replaceable(to) returned true }
+
 claim never uses files except [files.read, io.save]
 
 type Failure = bad_table(Text) | bad_file(Text) | bad_deck(Text)
@@ -57,6 +61,8 @@ fn run(options: Options) {
   cards = printing.deck_text(deck.for_models(models))
   calls = rehearsal.walk_every_fault(cards, models) catch e { fail Failure.bad_deck(e.message()) }
 
+  // Making the cards can take a while, and another file may have been put there since.
+  require_replaceable(options)
   io.save(options.deck.path(), cards) catch e { fail Failure.bad_file("{e}") }
   io.with_stdout(add => add(report.text(models, calls))) catch e {
     fail Failure.bad_file("the deck was saved, but the report is incomplete: {e}")
@@ -68,9 +74,20 @@ fn read_table(options: Options) -> List<Model> {
   source = io.read(path) catch e { fail Failure.bad_file("{e}") }
   is_same = io.is_same_file(path, options.deck.path()) catch e { fail Failure.bad_file("{e}") }
   if is_same { fail Failure.bad_file("the deck would overwrite the table") }
+  require_replaceable(options)
 
   fault_table.read(source) catch e {
     fail Failure.bad_table("{options.table.text()}: {e.message}")
+  }
+}
+
+fn require_replaceable(options: Options) {
+  is_replaceable = deck_file.is_replaceable(options.deck.path()) catch e {
+    fail Failure.bad_file("{e}")
+  }
+
+  if not is_replaceable {
+    fail Failure.bad_file("\"{options.deck.text()}\" isn't a deck, so it wasn't replaced")
   }
 }
 

@@ -1,4 +1,5 @@
 // These tests run the real main on a simulated machine, with the real Python reader.
+import file_details
 import server/scenarios {
   CommandResult, check_all_or_nothing, check_concurrent, main_host, read_file, read_file_bytes,
   run_command, write_file,
@@ -103,6 +104,38 @@ test "a second table isn't replaced by the first one's deck" with scenarios {
   with_tool(() => {
     expect_refusal("faults small", 2, `"small" isn't a deck, so it wasn't replaced`)
     expect read_file("small") == small_table
+  })
+}
+
+test "an empty file is replaced, but not one of blank lines" with scenarios {
+  with_tool(() => {
+    write_file("empty", "")
+    expect run_command("small empty").exit_code == 0
+    expect read_file("empty") == small_deck
+
+    write_file("blank", " \n")
+    expect_refusal("small blank", 2, `"blank" isn't a deck, so it wasn't replaced`)
+  })
+}
+
+test "swapped arguments are reported before the mistake in the table" with scenarios {
+  with_tool(() => {
+    expect_refusal("deck small", 2, `"small" isn't a deck, so it wasn't replaced`)
+    expect_refusal("small small", 2, "the deck would overwrite the table")
+    expect_refusal("x small", 2, `"x": no such file or folder`)
+  })
+}
+
+test "a file that can be written but not read is kept" with scenarios {
+  with_tool(() => {
+    contents = each("", old_deck)
+    write_file("locked", contents)
+    main_host().edit_disk(disk => with Fs, Disk, FileInfo, FileControl = edit disk {
+      file_details.chmod("locked", 0o200) catch e { panic("{e}") }
+    })
+
+    expect_refusal("small locked", 2, `"locked": access is denied`)
+    expect read_file("locked") == contents
   })
 }
 

@@ -24,3 +24,26 @@ status=0
 [ "$status" -eq 2 ]
 grep -q "the deck would overwrite the table" error.txt
 diff "$examples/faults.json" table.json
+
+# Another file is kept, even through a link, and even if it's one line that wouldn't fit in memory.
+python3 -c 'open("huge.img", "wb").truncate(1 << 36)'
+for kept in link.txt huge.img; do
+  status=0
+  "$PROGRAM" "$examples/faults.json" "$kept" > report.txt 2> error.txt || status=$?
+  [ "$status" -eq 2 ]
+  [ ! -s report.txt ]
+  grep -q "\"$kept\" isn't a deck" error.txt
+done
+diff "$examples/faults.json" table.json
+rm huge.img
+
+# A deck is replaced through a link, wherever its title falls among the pieces that are read.
+ln -s old.txt current.txt
+printf '%4090sHEARING AID HELP CARDS%70000s\r\n' '' '' > old.txt
+"$PROGRAM" "$examples/faults.json" current.txt > report.txt
+diff "$examples/deck.txt" old.txt
+
+# Devices and pipes are written without being read.
+"$PROGRAM" "$examples/faults.json" /dev/null | diff "$examples/report.txt" -
+cat "$examples/deck.txt" "$examples/report.txt" > both.txt
+"$PROGRAM" "$examples/faults.json" /dev/stdout | diff both.txt -

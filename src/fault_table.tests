@@ -43,6 +43,12 @@ test "a question can't be repeated by adding a character that isn't seen" {
   expect mistake_after("Silent?", again) == "the question \"{again}\" is listed twice"
 }
 
+test "a question can't be repeated with a curly apostrophe" {
+  again = "Is it true that it won’t start?"
+  source = sample.replace("Any wax?", "Is it true that it won't start?").replace("Silent?", again)
+  expect read(source) fails Mistake { message: "the question \"{again}\" is listed twice" }
+}
+
 test "a question or a remedy that would be printed as a blank is refused" {
   expect mistake_after(each("Any wax?", "New filter."), "\u{200b}").contains("must be one line")
 }

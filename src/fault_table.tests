@@ -96,6 +96,77 @@ test "every name, question and remedy has a character that's seen" (blanks: List
   expect read_with(field, blanks.map(blank => "{blank.char()}").join("")) fails Mistake { .. }
 }
 
+const silent_marks = ".,;:?!'\"‘’“”".char_list()
+
+// One wording, to be generated with marks and blanks around its words. Only the middle gap has a
+// digit on each side.
+data Spelling { gaps: [Gap; 5], is_shouted: Bool }
+type Gap = List<Filler> where it.size <= 2
+type Filler = mark(MarkNumber) | space | unseen
+type MarkNumber = Int where 0 <= it < 12
+
+fn Spelling.text(self) -> Text {
+  var text = ""
+  for at, word in ["", "Set", "0", "9", "now"] {
+    text.add(if @is_shouted { word.upper_ascii() } else { word })
+    for filler in @gaps[at] {
+      text.push_char(match filler {
+        :mark(number) => silent_marks[number]
+        :space => ' '
+        :unseen => '\u{200b}'
+      })
+    }
+  }
+
+  text.trim()
+}
+
+fn lone_mark(gap: [Filler]) -> Int? {
+  if gap is [:mark(number)] { number } else { none }
+}
+
+// A mark counts if it's alone between the digits, but blanks never make a difference by themselves.
+fn Spelling.sounds_like(self, other: Spelling) -> Bool {
+  (own, others) = (@gaps[2], other.gaps[2])
+  lone_mark(own) == lone_mark(others)
+    or lone_mark(own.filter(filler => filler is :mark(_)))
+      == lone_mark(others.filter(filler => filler is :mark(_)))
+}
+
+fn read_with_both(fields: (Str, Str), first: Text, second: Text) -> List<Model> {
+  source = sample.replace(json.encode(fields.0), json.encode(first))
+  read(source.replace(json.encode(fields.1), json.encode(second)))
+}
+
+test "two spellings of a question are refused if they sound the same, and only then" (
+  first: Spelling,
+  second: Spelling,
+) {
+  questions = ("Any wax?", "Silent?")
+  if first.sounds_like(second) {
+    expect read_with_both(questions, first.text(), second.text()) fails Mistake {
+      message: "the question \"{second.text()}\" is listed twice",
+    }
+  } else {
+    expect read_with_both(questions, first.text(), second.text()) succeeds
+  }
+}
+
+test "just twelve marks are ignored, and only in questions" {
+  renamed = each(Renamed.check, :model, :fault)
+  for code in 0x21..0x2028 {
+    if code is not 0x21..=0x7e | 0xae..=0xbf | 0x2010..=0x2027 { continue }
+    char = Char.of(u32(code)) else panic("none of these is a surrogate")
+    if silent_marks.has(char) {
+      expect read_with("Silent?", "Any{char} wax?") fails Mistake { .. }
+    } else {
+      expect read_with("Silent?", "Any{char} wax?") succeeds
+    }
+
+    expect read_with(renamed.second, "{renamed.first}{char}") succeeds
+  }
+}
+
 test "case is ignored in any alphabet, and so is how an accent was typed" {
   again = each("écho", "E\u{301}cho")
   expect read(sample.replace("Filter", "Écho").replace("Battery", again)) fails Mistake {

@@ -1,15 +1,16 @@
 # Notes
 
 ## Open questions about the spec
-- **Are "Any wax?" and "Any wax" the same question?** Not here, so a caller may be asked both. The
-  same goes for straight and curly apostrophes, and for look-alike letters of two alphabets.
-  Ignoring punctuation would also refuse "Is it 1.5?" beside "Is it 15?".
+- **Are "Is it 1.5?" and "Is it 1. 5?" one question?** As written, the full stop counts only in the
+  first, which would make them two. But they differ only in spacing, and with an invisible character
+  in place of the space they'd look just the same. So rule 1 wins, and they're one. "1. 5" also
+  sounds the same as "15".
 - **Are "Fit a new battery." and "Fit a new battery" the same remedy?** Not here, nor with any other
   difference, even an invisible one. So a caller may do an awkward check just to choose between
   them. Such a table could be refused instead.
 
 ## Rules that must always hold
-1. Nobody is asked the same question twice.
+1. Nobody hears the same question twice.
 2. Nobody is asked for a check that their model lacks.
 3. A fault that the model's checks can tell from all the others reaches its listed remedy.
 4. A fault that they can't tell from another one leads to a specialist.
@@ -37,8 +38,8 @@
 - A model with one fault starts at its remedy, and a model with none starts at the specialist.
 - A table is refused if it has no models, an unknown field or name, or a fault with an empty
   `models`.
-- It's refused if two questions, or two names of one kind, differ only in case, spacing or invisible
-  characters, as "Halo 2" and "halo2" do.
+- It's refused if two names of one kind differ only in case, spacing or invisible characters, as
+  "Halo 2" and "halo2" do. Punctuation counts in a name.
 - Names, questions and remedies are one line each, with something visible in it and no space at
   either end.
 - A blank line of DECK has only spaces, tabs and carriage returns. A file of blank lines is neither

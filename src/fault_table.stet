@@ -2,6 +2,7 @@
 import json { Json }
 import unicode
 import ./models { Check, Fault, Model, Signs }
+import ./wording { as_heard, find_alike, is_blank, none_sound_alike }
 
 // A deck has one item on each line, and the old reader trims its lines.
 type Line = Text where is_line(it), "must be one line of visible text, with no space at either end"
@@ -13,9 +14,6 @@ fn is_line(text: Str) -> Bool {
 
   text.chars.any(char => not is_blank(char)) and unicode.trim(text) == text
 }
-
-// Pasted text often has characters that aren't seen, such as a soft hyphen or a zero-width space.
-fn is_blank(char: Char) -> Bool { char.is_space() or unicode.is_default_ignorable(char) }
 
 data CheckRow { name: Line, question: Line, difficulty: Int }
 data ModelRow { name: Line, checks: List<Text> }
@@ -69,7 +67,7 @@ spec fn Table.is_valid(self) -> Bool {
     and sound_different(check_names)
     and sound_different(model_names)
     and sound_different(@faults.map(row => row.name))
-    and sound_different(@checks.map(row => row.question))
+    and none_sound_alike(@checks.map(row => row.question))
     and (every model in @models { are_among(model.checks, check_names) })
     and every fault in @faults {
       are_among(fault.signs, check_names)
@@ -145,7 +143,9 @@ fn Table.validate(self) {
   check_names = distinct_names("check", @checks.map(row => row.name))
   model_names = distinct_names("model", @models.map(row => row.name))
   _ = distinct_names("fault", @faults.map(row => row.name))
-  _ = distinct_names("question", @checks.map(row => row.question))
+  if find_alike(@checks.map(row => row.question)) is some((_, again)) {
+    fail Mistake { message: "the question \"{again}\" is listed twice" }
+  }
 
   for model in @models {
     require_known("model \"{model.name}\"", "check", model.checks, check_names)
@@ -162,11 +162,6 @@ fn Table.validate(self) {
       require_known(owner, "model", names, model_names)
     }
   }
-}
-
-// Names that differ only in case, spacing or invisible characters sound alike on the telephone.
-fn as_heard(name: Str) -> Text {
-  unicode.name_key(unicode.split_where(name, is_blank).join(""))
 }
 
 // Fails if two names sound alike.

@@ -49,6 +49,18 @@ test "a question can't be repeated with a curly apostrophe" {
   expect read(source) fails Mistake { message: "the question \"{again}\" is listed twice" }
 }
 
+test "a mark counts only if it's directly between two digits from 0 to 9" {
+  questions = ("Any wax?", "Silent?")
+  expect read_with_both(questions, "Is it 1.5?", each("Is it 15?", "Is it 1,5?")) succeeds
+  expect read_with_both(questions, "15", each("1. 5", "1..5", ".15", "15.")) fails Mistake { .. }
+  expect read_with_both(questions, "Is it ١.٥?", "Is it ١٥?") fails Mistake { .. }
+}
+
+test "a blank beside a mark that counts doesn't make a new question" {
+  again = each("Is it 1. 5?", "Is it 1\u{200b}.5?", "Is it 1.\u{ad}5")
+  expect read_with_both(("Any wax?", "Silent?"), "Is it 1.5?", again) fails Mistake { .. }
+}
+
 test "a question or a remedy that would be printed as a blank is refused" {
   expect mistake_after(each("Any wax?", "New filter."), "\u{200b}").contains("must be one line")
 }

@@ -86,6 +86,32 @@ test "nobody does a check just to choose between two referrals" with scenarios {
   })
 }
 
+test "nobody does a check just to choose between two spellings" with scenarios {
+  (blocked, weak) = each(
+    ("Fit a new battery.", "Fit a new battery"),
+    ("Refer the caller to a specialist.", "Refer the caller to a specialist"),
+  )
+
+  with_tool(() => {
+    write_file(
+      "spellings",
+      """
+        \{"checks": [\{"name": "wax", "question": "Open the cover. Any wax?", "difficulty": 5}],
+        "models": [\{"name": "Halo", "checks": ["wax"]}],
+        "faults": [
+          \{"name": "Blocked", "signs": ["wax"], "remedy": "{blocked}"},
+          \{"name": "Weak", "signs": [], "remedy": "{weak}"}]}
+        """,
+    )
+
+    expect_refusal(
+      "spellings deck",
+      1,
+      "spellings: the remedies \"{blocked}\" and \"{weak}\" sound the same",
+    )
+  })
+}
+
 test "a missing argument is a problem with the arguments" with scenarios {
   with_tool(() => expect run_command("faults").exit_code == 2)
 }

@@ -20,6 +20,7 @@
 7. No deck is saved unless the old reader has walked every fault to the right ending.
 8. A run never destroys a file that holds anything but a deck.
 9. A refused run leaves DECK as it was.
+10. No two endings of a deck sound the same.
 
 ## Other rules
 - Faults that look alike go to a specialist, even if they have the same remedy. To give the remedy,

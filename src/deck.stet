@@ -1,6 +1,8 @@
 // Turns the models' trees into one deck, in which identical parts are the same cards.
-import ./models { Check, Ending, Model }
+import ./models { Check, Ending, Model, Signs }
+import ./rules { remedies_are_distinct, words_of }
 import ./tree { Tree }
+import ./wording { sound_alike }
 
 pub type Jump = card(Size) | end(Ending)
 pub data Card { check: Check, yes: Jump, no: Jump }
@@ -55,8 +57,37 @@ pub spec fn Deck.serves_all(self, models: [Model]) -> Bool {
   @starts.size == models.size and every at, model in models { serves(@cards, @starts[at], model) }
 }
 
+// Rule 10, for any two callers, whatever their models and their answers.
+pub spec fn Deck.endings_sound_different(self) -> Bool {
+  every start in @starts {
+    every other in @starts {
+      every signs: Signs {
+        every other_signs: Signs {
+          first = paths_from(@cards, start.first).ending(signs)
+          second = paths_from(@cards, other.first).ending(other_signs)
+          first == second or not sound_alike(words_of(first), words_of(second))
+        }
+      }
+    }
+  }
+}
+
+proof fn Deck.keeps_endings_apart(self, models: [Model]) {
+  require @serves_all(models) and remedies_are_distinct(models)
+  claim @endings_sound_different()
+
+  prove every at, model in models {
+    paths_from(@cards, @starts[at].first).has_only_due_endings(model)
+  } by {
+    tree.endings_are_due(paths_from(@cards, @starts[at].first), model)
+  }
+}
+
 pub fn for_models(models: [Model]) -> Deck {
   claim result.serves_all(models)
+  claim if remedies_are_distinct(models) { result.endings_sound_different() } by {
+    result.keeps_endings_apart(models)
+  }
 
   var pile = Pile {}, starts = List<Start>()
   for at, model in reverse models {

@@ -2,6 +2,7 @@
 import json { Json }
 import unicode
 import ./models { Check, Fault, Model, Signs }
+import ./rules { remedies_are_distinct }
 import ./wording { as_heard, find_alike, is_blank, none_sound_alike }
 
 // A deck has one item on each line, and the old reader trims its lines.
@@ -83,6 +84,7 @@ spec fn are_among(names: [Text], known: [Text]) -> Bool {
 
 pub fn read(source: [u8]) -> List<Model> {
   claim if succeeds { describes(source, result) }
+  claim if succeeds { remedies_are_distinct(result) }
   claim every rows: Table {
     if means(source, rows) and rows.is_valid() { succeeds }
   }

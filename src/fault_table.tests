@@ -164,6 +164,21 @@ test "two spellings of a question are refused if they sound the same, and only t
   }
 }
 
+test "two spellings of a remedy are refused if they sound the same, and only then" (
+  first: Spelling,
+  second: Spelling,
+) {
+  remedies = ("New filter.", "New battery.")
+  expect read_with_both(remedies, first.text(), first.text()) succeeds
+  if first.sounds_like(second) and first.text() != second.text() {
+    expect read_with_both(remedies, first.text(), second.text()) fails Mistake {
+      message: "the remedies \"{first.text()}\" and \"{second.text()}\" sound the same",
+    }
+  } else {
+    expect read_with_both(remedies, first.text(), second.text()) succeeds
+  }
+}
+
 test "just twelve marks are ignored, and only in questions" {
   renamed = each(Renamed.check, :model, :fault)
   for code in 0x21..0x2028 {

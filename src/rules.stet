@@ -1,5 +1,6 @@
 // The words in which the claims state NOTES.md's rules. None of the program's code uses them.
 import ./models { Check, Ending, Model, Signs }
+import ./wording { same_or_distinct }
 
 // None of these checks can tell the two callers apart.
 pub spec fn answer_alike(checks: [Check], first: Signs, second: Signs) -> Bool {
@@ -69,5 +70,16 @@ pub spec fn needs_difficulty(model: Model, at: Int, difficulty: Int) -> Bool {
   any other, fault in model.faults {
     due_ending(model, other) != due_ending(model, at)
       and alike_below(difficulty, model.checks, fault.signs, model.faults[at].signs)
+  }
+}
+
+// No remedy sounds like another, on any model, or like the referral.
+pub spec fn remedies_are_distinct(models: [Model]) -> Bool {
+  every model in models {
+    every fault in model.faults {
+      same_or_distinct(fault.remedy, words_of(:specialist)) and every other in models {
+        every rival in other.faults { same_or_distinct(fault.remedy, rival.remedy) }
+      }
+    }
   }
 }

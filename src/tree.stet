@@ -65,6 +65,15 @@ pub spec fn Tree.has_only_listed_paths(self, model: Model) -> Bool {
   }
 }
 
+// Every caller gets the specialist, or the remedy of one of the model's faults.
+pub spec fn Tree.has_only_due_endings(self, model: Model) -> Bool {
+  every signs: Signs {
+    if @ending(signs) is :remedy(remedy) {
+      any fault in model.faults { fault.remedy == remedy }
+    }
+  }
+}
+
 // No question has the same thing after either answer.
 pub spec fn Tree.every_answer_matters(self) -> Bool {
   match self {
@@ -153,4 +162,21 @@ proof fn rivals_remain(checks: [Check], useful: [Check], cases: [Case], side: [C
 
   require every case in side { asks_only_as_needed(tree, useful, side, case) }
   claim every case in side { asks_only_as_needed(tree, checks, cases, case) }
+}
+
+pub proof fn endings_are_due(tree: Tree, model: Model) {
+  require tree.settles_faults(model) and tree.has_only_listed_paths(model)
+  claim tree.has_only_due_endings(model)
+
+  prove every signs: Signs {
+    every fault in model.faults {
+      if tree.share_a_path(signs, fault.signs) { tree.ending(signs) == tree.ending(fault.signs) }
+    }
+  } by {
+    one_path_has_one_ending(tree, signs, fault.signs)
+  }
+}
+
+proof fn one_path_has_one_ending(tree: Tree, first: Signs, second: Signs) {
+  claim if tree.share_a_path(first, second) { tree.ending(first) == tree.ending(second) }
 }

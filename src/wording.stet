@@ -14,6 +14,11 @@ pub spec fn sound_alike(first: Str, second: Str) -> Bool {
   key_as_written(first) == key_as_written(second) or key_closed_up(first) == key_closed_up(second)
 }
 
+// Nobody who hears these would take two different texts for one.
+pub spec fn same_or_distinct(first: Str, second: Str) -> Bool {
+  first == second or not sound_alike(first, second)
+}
+
 // "1. 5" has no mark directly between digits, so it sounds like "15".
 fn key_as_written(text: Str) -> Text { as_heard(without_marks(text)) }
 

@@ -4,10 +4,7 @@
 - **Are "Is it 1.5?" and "Is it 1. 5?" one question?** As written, the full stop counts only in the
   first, which would make them two. But they differ only in spacing, and with an invisible character
   in place of the space they'd look just the same. So rule 1 wins, and they're one. "1. 5" also
-  sounds the same as "15".
-- **Are "Fit a new battery." and "Fit a new battery" the same remedy?** Not here, nor with any other
-  difference, even an invisible one. So a caller may do an awkward check just to choose between
-  them. Such a table could be refused instead.
+  sounds the same as "15". Remedies are compared in the same way.
 
 ## Rules that must always hold
 1. Nobody hears the same question twice.
@@ -34,8 +31,9 @@
 - Real tables have a few hundred faults at most, and the speed that README.md gives is enough.
 - Among equally easy and equally good questions, the one that's first in the table is asked.
 - A question isn't asked if the same thing would follow either answer.
-- Remedies share an ending only if their text is exactly the same. The remedy "Refer the caller to
-  a specialist." is the specialist's ending.
+- Faults with exactly the same remedy share an ending. The remedy "Refer the caller to a
+  specialist." is the specialist's ending.
+- Remedies that sound the same are reported only if the table has no other mistake.
 - A model with one fault starts at its remedy, and a model with none starts at the specialist.
 - A table is refused if it has no models, an unknown field or name, or a fault with an empty
   `models`.

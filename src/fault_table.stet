@@ -1,9 +1,9 @@
 // Reads a fault table, and works out each model's checks and faults.
 import json { Json }
 import unicode
-import ./models { Check, Fault, Model, Signs }
-import ./rules { remedies_are_distinct }
-import ./wording { as_heard, find_alike, is_blank, none_sound_alike }
+import ./models { Check, Fault, Model, Signs, referral }
+import ./rules { remedies_are_distinct, words_of }
+import ./wording { as_heard, find_alike, is_blank, none_sound_alike, same_or_distinct }
 
 // A deck has one item on each line, and the old reader trims its lines.
 type Line = Text where is_line(it), "must be one line of visible text, with no space at either end"
@@ -69,11 +69,19 @@ spec fn Table.is_valid(self) -> Bool {
     and sound_different(model_names)
     and sound_different(@faults.map(row => row.name))
     and none_sound_alike(@checks.map(row => row.question))
+    and @has_distinct_remedies()
     and (every model in @models { are_among(model.checks, check_names) })
     and every fault in @faults {
       are_among(fault.signs, check_names)
         and if fault.models is some(names) { names.size > 0 and are_among(names, model_names) }
     }
+}
+
+spec fn Table.has_distinct_remedies(self) -> Bool {
+  every fault in @faults {
+    same_or_distinct(fault.remedy, words_of(:specialist))
+      and every rival in @faults { same_or_distinct(fault.remedy, rival.remedy) }
+  }
 }
 
 spec fn sound_different(names: [Text]) -> Bool { names.all_distinct(name => as_heard(name)) }
@@ -97,6 +105,7 @@ pub fn read(source: [u8]) -> List<Model> {
   models = rows.models.map(row => rows.model(row, questions))
   prove means(source, rows)
   prove rows.lists(models)
+  proof remedies_stay_distinct(rows, models)
   models
 }
 
@@ -164,6 +173,29 @@ fn Table.validate(self) {
       require_known(owner, "model", names, model_names)
     }
   }
+
+  @require_distinct_remedies()
+}
+
+// Any number of faults may share exactly the same remedy, and the referral is in every table.
+fn Table.require_distinct_remedies(self) {
+  claim succeeds == @has_distinct_remedies()
+
+  var remedies = Set<Text>()
+  _ = remedies.add(referral)
+  for fault in @faults { _ = remedies.add(fault.remedy) }
+  prove every remedy in remedies.keys() {
+    remedy == referral or any fault in @faults { fault.remedy == remedy }
+  }
+
+  if find_alike(remedies.keys()) is some((first, second)) {
+    prove not same_or_distinct(first, second) and not same_or_distinct(second, first)
+    fail Mistake { message: "the remedies \"{first}\" and \"{second}\" sound the same" }
+  }
+
+  proof wording.any_two_are_distinct(remedies.keys())
+  prove remedies.keys().has(referral)
+  prove every fault in @faults { remedies.keys().has(fault.remedy) }
 }
 
 // Fails if two names sound alike.
@@ -200,6 +232,17 @@ proof fn questions_name_their_checks(rows: Table, questions: Map<Line, Line>) {
       every check in rows.checks {
         (questions.get(sign) == check.question) == (sign == check.name)
       }
+    }
+  }
+}
+
+proof fn remedies_stay_distinct(rows: Table, models: [Model]) {
+  require rows.has_distinct_remedies() and rows.lists(models)
+  claim remedies_are_distinct(models)
+
+  prove every model in models {
+    every fault in model.faults {
+      any row in rows.faults { row.remedy == fault.remedy }
     }
   }
 }

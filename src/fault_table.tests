@@ -179,7 +179,25 @@ test "two spellings of a remedy are refused if they sound the same, and only the
   }
 }
 
-test "just twelve marks are ignored, and only in questions" {
+test "remedies that sound the same are refused even on different models" {
+  source = sample.replace(`"New filter."`, `"New battery", "models": ["Halo"]`)
+  expect read(source) fails Mistake {
+    message: `the remedies "New battery" and "New battery." sound the same`,
+  }
+}
+
+test "the referral is a remedy of every table" {
+  expect mistake_after("New filter.", "Refer the caller to a specialist")
+    == `the remedies "Refer the caller to a specialist." and "Refer the caller to a specialist" sound the same`
+  expect read_with("New filter.", "Refer the caller to a specialist.") succeeds
+}
+
+test "any other mistake is reported before remedies that sound the same" {
+  source = sample.replace("New filter.", "New battery").replace(`["Pebble"]`, `["Peble"]`)
+  expect read(source) fails Mistake { message: `fault "Battery" names the unknown model "Peble"` }
+}
+
+test "just twelve marks are ignored in a question, and none in a name" {
   renamed = each(Renamed.check, :model, :fault)
   for code in 0x21..0x2028 {
     if code is not 0x21..=0x7e | 0xae..=0xbf | 0x2010..=0x2027 { continue }
@@ -246,11 +264,11 @@ test "a damaged table is read or refused, and never panics" (position: u16, new_
 data Plan { difficulties: [Int; 4], has_check: [[Bool; 4]; 4], faults: List<PlannedFault> }
 data PlannedFault { shows: [Bool; 4], affects: [Bool; 4], remedy: Wording }
 
-// These are nearly alike, so any tidying of the text would change one.
+// Any tidying of the text would change one of these.
 table Wording | words: Str {
   plain       | "Dry it."
-  spaced      | "Dry  it."
-  lower       | "dry it"
+  spaced      | "Dry  it out."
+  lower       | "dry them"
   quoted      | "Say \"Écho\" \\ e\u{301}\u{a0}№\u{2003}1."
 }
 

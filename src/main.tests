@@ -112,6 +112,33 @@ test "nobody does a check just to choose between two spellings" with scenarios {
   })
 }
 
+test "a mark between digits tells questions and remedies apart" with scenarios {
+  with_tool(() => {
+    write_file(
+      "numbers",
+      """
+        \{"checks": [
+          \{"name": "low", "difficulty": 1, "question": "Is it 1.5?"},
+          \{"name": "high", "difficulty": 1, "question": "Is it 15?"}],
+        "models": [\{"name": "Halo", "checks": ["low", "high"]}],
+        "faults": [
+          \{"name": "Low", "signs": ["low"], "remedy": "Set it to 2.5."},
+          \{"name": "High", "signs": ["high"], "remedy": "Set it to 25."},
+          \{"name": "Also high", "signs": ["high", "low"], "remedy": "Set it to 25."}]}
+        """,
+    )
+
+    expect run_command("numbers deck").stdout == """
+      Halo: 3 faults, 0 to a specialist
+      Fault      Path   Hardest  Ending
+      Low        1 > 3        1  Set it to 2.5.
+      High       1 > 2        1  Set it to 25.
+      Also high  1 > 2        1  Set it to 25.
+
+      """
+  })
+}
+
 test "a missing argument is a problem with the arguments" with scenarios {
   with_tool(() => expect run_command("faults").exit_code == 2)
 }

@@ -51,6 +51,10 @@ pub spec fn none_sound_alike(texts: [Text]) -> Bool {
 // Returns the first text that sounds like an earlier one, after that earlier one.
 pub fn find_alike(texts: [Text]) -> (Text, Text)? {
   claim (result is none) == none_sound_alike(texts)
+  claim if result is some((first, second)) {
+    sound_alike(first, second)
+      and any later, text in texts { text == second and texts[..later].has(first) }
+  }
 
   var by_written = Map<Text, Size>(), by_closed_up = Map<Text, Size>()
   for at, text in texts {
@@ -79,4 +83,11 @@ pub fn find_alike(texts: [Text]) -> (Text, Text)? {
   }
 
   none
+}
+
+pub proof fn any_two_are_distinct(texts: [Text]) {
+  require none_sound_alike(texts)
+  claim every first in texts {
+    every second in texts { same_or_distinct(first, second) }
+  }
 }

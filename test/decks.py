@@ -119,7 +119,7 @@ for name, signs_by_fault, check_count, model_count, levels in [
 mixed = make_table([rng.sample(range(12), rng.randrange(5)) for _ in range(60)], 12, 8, 3, rng)
 for fault in mixed["faults"]:
     fault["models"] = rng.sample([model["name"] for model in mixed["models"]], rng.randrange(1, 9))
-    fault["remedy"] = rng.choice(["Dry it.", "Dry  it.", "dry it.", "Charge it.", cards.REFERRAL])
+    fault["remedy"] = rng.choice(["Dry it.", "Dry  it out.", "dry-it.", "Charge it.", cards.REFERRAL])
 judge(mixed, build("faults of some models", mixed))
 
 # Words that look like the deck's own lines, or like JSON, and every character that a line may have.

@@ -1,6 +1,6 @@
 // Turns the models' trees into one deck, in which identical parts are the same cards.
 import ./models { Check, Ending, Model, Signs }
-import ./rules { remedies_are_distinct, words_of }
+import ./rules { never_sounds_repeated, questions_are_distinct, remedies_are_distinct, words_of }
 import ./tree { Tree }
 import ./wording { sound_alike }
 
@@ -57,6 +57,15 @@ pub spec fn Deck.serves_all(self, models: [Model]) -> Bool {
   @starts.size == models.size and every at, model in models { serves(@cards, @starts[at], model) }
 }
 
+// Rule 1, for any caller, whatever their answers.
+pub spec fn Deck.questions_sound_different(self) -> Bool {
+  every start in @starts {
+    every signs: Signs {
+      never_sounds_repeated(paths_from(@cards, start.first).asked(signs))
+    }
+  }
+}
+
 // Rule 10, for any two callers, whatever their models and their answers.
 pub spec fn Deck.endings_sound_different(self) -> Bool {
   every start in @starts {
@@ -69,6 +78,23 @@ pub spec fn Deck.endings_sound_different(self) -> Bool {
         }
       }
     }
+  }
+}
+
+proof fn Deck.keeps_questions_apart(self, models: [Model]) {
+  require @serves_all(models)
+  require questions_are_distinct(models)
+  claim @questions_sound_different()
+
+  prove every at, model in models {
+    every signs: Signs {
+      never_sounds_repeated(paths_from(@cards, @starts[at].first).asked(signs))
+    }
+  } by {
+    rules.distinct_questions_sound_different(
+      model.checks,
+      paths_from(@cards, @starts[at].first).asked(signs),
+    )
   }
 }
 
@@ -85,6 +111,10 @@ proof fn Deck.keeps_endings_apart(self, models: [Model]) {
 
 pub fn for_models(models: [Model]) -> Deck {
   claim result.serves_all(models)
+  claim if questions_are_distinct(models) { result.questions_sound_different() } by {
+    result.keeps_questions_apart(models)
+  }
+
   claim if remedies_are_distinct(models) { result.endings_sound_different() } by {
     result.keeps_endings_apart(models)
   }

@@ -2,7 +2,7 @@
 import json { Json }
 import unicode
 import ./models { Check, Fault, Model, Signs, referral }
-import ./rules { remedies_are_distinct, words_of }
+import ./rules { questions_are_distinct, remedies_are_distinct, words_of }
 import ./wording { as_heard, find_alike, is_blank, none_sound_alike, same_or_distinct }
 
 // A deck has one item on each line, and the old reader trims its lines.
@@ -92,6 +92,8 @@ spec fn are_among(names: [Text], known: [Text]) -> Bool {
 
 pub fn read(source: [u8]) -> List<Model> {
   claim if succeeds { describes(source, result) }
+  claim if succeeds { questions_are_distinct(result) }
+
   claim if succeeds { remedies_are_distinct(result) }
   claim every rows: Table {
     if means(source, rows) and rows.is_valid() { succeeds }
@@ -105,6 +107,7 @@ pub fn read(source: [u8]) -> List<Model> {
   models = rows.models.map(row => rows.model(row, questions))
   prove means(source, rows)
   prove rows.lists(models)
+  proof questions_stay_distinct(rows, models)
   proof remedies_stay_distinct(rows, models)
   models
 }
@@ -232,6 +235,25 @@ proof fn questions_name_their_checks(rows: Table, questions: Map<Line, Line>) {
       every check in rows.checks {
         (questions.get(sign) == check.question) == (sign == check.name)
       }
+    }
+  }
+}
+
+proof fn questions_stay_distinct(rows: Table, models: [Model]) {
+  require rows.is_valid() and rows.lists(models)
+  claim questions_are_distinct(models)
+
+  prove every at, row in rows.checks {
+    rows.checks.map(each_row => each_row.question)[at] == row.question
+  }
+
+  prove every row in rows.checks {
+    every other in rows.checks { same_or_distinct(row.question, other.question) }
+  }
+
+  prove every model in models {
+    every check in model.checks {
+      any row in rows.checks { row.question == check.question }
     }
   }
 }

@@ -38,7 +38,10 @@ claim before io.save(to, saved) {
 // Rules 1 to 6 and 10, for every caller.
 spec fn is_deck_for(models: [Model], text: [u8]) -> Bool {
   any deck.for_models(_) returned cards {
-    cards.serves_all(models) and cards.endings_sound_different() and printing.prints(text, cards)
+    cards.serves_all(models)
+      and cards.questions_sound_different()
+      and cards.endings_sound_different()
+      and printing.prints(text, cards)
   }
 }
 

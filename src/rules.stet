@@ -1,6 +1,6 @@
 // The words in which the claims state NOTES.md's rules. None of the program's code uses them.
 import ./models { Check, Ending, Model, Signs }
-import ./wording { same_or_distinct }
+import ./wording { same_or_distinct, sound_alike }
 
 // None of these checks can tell the two callers apart.
 pub spec fn answer_alike(checks: [Check], first: Signs, second: Signs) -> Bool {
@@ -36,10 +36,19 @@ pub spec fn due_ending(model: Model, at: Int) -> Ending {
   }
 }
 
-// Rule 1.
+// Rule 1, by the questions' exact text.
 pub spec fn never_repeats(asked: [Check]) -> Bool {
   every later in 0..asked.size {
     every earlier in 0..later { asked[earlier].question != asked[later].question }
+  }
+}
+
+// Rule 1, as the caller hears it.
+pub spec fn never_sounds_repeated(asked: [Check]) -> Bool {
+  every later in 0..asked.size {
+    every earlier in 0..later {
+      not sound_alike(asked[earlier].question, asked[later].question)
+    }
   }
 }
 
@@ -73,6 +82,15 @@ pub spec fn needs_difficulty(model: Model, at: Int, difficulty: Int) -> Bool {
   }
 }
 
+// None of a model's questions sounds like another.
+pub spec fn questions_are_distinct(models: [Model]) -> Bool {
+  every model in models {
+    every check in model.checks {
+      every other in model.checks { same_or_distinct(check.question, other.question) }
+    }
+  }
+}
+
 // No remedy sounds like another, on any model, or like the referral.
 pub spec fn remedies_are_distinct(models: [Model]) -> Bool {
   every model in models {
@@ -82,4 +100,13 @@ pub spec fn remedies_are_distinct(models: [Model]) -> Bool {
       }
     }
   }
+}
+
+pub proof fn distinct_questions_sound_different(checks: [Check], asked: [Check]) {
+  require are_available(checks, asked) and never_repeats(asked)
+  require every check in checks {
+    every other in checks { same_or_distinct(check.question, other.question) }
+  }
+
+  claim never_sounds_repeated(asked)
 }

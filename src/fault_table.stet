@@ -243,10 +243,6 @@ proof fn questions_stay_distinct(rows: Table, models: [Model]) {
   require rows.is_valid() and rows.lists(models)
   claim questions_are_distinct(models)
 
-  prove every at, row in rows.checks {
-    rows.checks.map(each_row => each_row.question)[at] == row.question
-  }
-
   prove every row in rows.checks {
     every other in rows.checks { same_or_distinct(row.question, other.question) }
   }

@@ -92,9 +92,10 @@ spec fn are_among(names: [Text], known: [Text]) -> Bool {
 
 pub fn read(source: [u8]) -> List<Model> {
   claim if succeeds { describes(source, result) }
-  claim if succeeds { questions_are_distinct(result) }
+  claim if succeeds {
+    questions_are_distinct(result) and remedies_are_distinct(result)
+  }
 
-  claim if succeeds { remedies_are_distinct(result) }
   claim every rows: Table {
     if means(source, rows) and rows.is_valid() { succeeds }
   }

@@ -14,7 +14,7 @@ pub spec fn sound_alike(first: Str, second: Str) -> Bool {
   key_as_written(first) == key_as_written(second) or key_closed_up(first) == key_closed_up(second)
 }
 
-// Nobody who hears these would take two different texts for one.
+// They're exactly the same text, or a caller can hear the difference.
 pub spec fn same_or_distinct(first: Str, second: Str) -> Bool {
   first == second or not sound_alike(first, second)
 }
@@ -48,7 +48,7 @@ pub spec fn none_sound_alike(texts: [Text]) -> Bool {
   }
 }
 
-// Returns the first text that sounds like an earlier one, after that earlier one.
+// Finds the first text that sounds like an earlier one, and returns the two in order.
 pub fn find_alike(texts: [Text]) -> (Text, Text)? {
   claim (result is none) == none_sound_alike(texts)
   claim if result is some((first, second)) {

@@ -1,31 +1,38 @@
 # Notes
 
 ## Open questions about the spec
-- **Are "Is it 1.5?" and "Is it 1. 5?" one question?** As written, the full stop counts only in the
-  first, which would make them two. But they differ only in spacing, and with an invisible character
-  in place of the space they'd look just the same. So rule 1 wins, and they're one. "1. 5" also
-  sounds the same as "15". Remedies are compared in the same way.
+None.
 
 ## Rules that must always hold
+On a model, a *way* of a fault is one choice of answers to those of its `sometimes` checks that the
+model has. With none, it has one way.
+
 1. Nobody hears the same question twice.
 2. Nobody is asked for a check that their model lacks.
-3. A fault that the model's checks can tell from all the others reaches its listed remedy.
-4. A fault that they can't tell from another one leads to a specialist.
+3. A way that no other fault of the model can show reaches its fault's remedy. So a caller gets a
+   specialist only if another fault could give all the same answers, or that's their fault's remedy.
+4. A way that another fault of the model can show leads to a specialist. So however a listed fault
+   shows, its caller never gets another fault's remedy.
 5. Every jump goes forward, so every call ends.
 6. Easy questions come first, and nobody does an awkward check if easier ones would have settled
-   their call.
-7. No deck is saved unless the old reader has walked every fault to the right ending.
+   their own call.
+7. No deck is saved unless the old reader has walked every way of every fault to the right ending.
 8. A run never destroys a file that holds anything but a deck.
 9. A refused run leaves DECK as it was.
 10. No two endings of a deck sound the same.
 
 ## Other rules
-- Faults that look alike go to a specialist, even if they have the same remedy. To give the remedy,
-  list them as one fault.
+- A way that two faults can show goes to a specialist, even if they have the same remedy. To give
+  the remedy, list them as one fault. A fault never looks like itself.
 - Easy wins over short. A caller may answer several easy questions to be spared one awkward check,
   and an easy question that spares nobody anything may stay.
-- A fault always shows just the signs that it lists. One that shows in several ways is listed once
-  for each, with a different name each time.
+- A fault always shows its `signs`, may show any combination of its `sometimes` checks, and shows
+  nothing else.
+- In choosing questions, each way of each fault counts once, even if another fault can show it too.
+- A `sometimes` list is refused for an unknown check, then for one that's also in `signs`, and then
+  for more than six different checks, whatever the models.
+- The report has a row for each path that a fault's ways take, with the yes first where two part.
+  "can't be told from" names the first other fault that can show any of that row's ways.
 - A caller whose fault isn't listed takes a listed fault's path. The cards stop once one ending is
   left, and don't confirm it.
 - Real tables have a few hundred faults at most, and the speed that README.md gives is enough.
@@ -33,6 +40,7 @@
 - A question isn't asked if the same thing would follow either answer.
 - Faults with exactly the same remedy share an ending. The remedy "Refer the caller to a
   specialist." is the specialist's ending.
+- "Is it 1.5?" and "Is it 1. 5?" are one question, and remedies are compared in the same way.
 - Remedies that sound the same are reported only if the table has no other mistake.
 - A model with one fault starts at its remedy, and a model with none starts at the specialist.
 - A table is refused if it has no models, an unknown field or name, or a fault with an empty

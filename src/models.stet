@@ -1,5 +1,5 @@
 // What the support line knows about each model of hearing aid.
-import ./rules { answer_alike, due_ending, has_look_alike }
+import ./rules { answer_alike, can_show, due_ending }
 
 // A lower difficulty is easier. A check is known by its question, since that's what a caller hears.
 pub data Check { question: Text, difficulty: Int }
@@ -7,7 +7,8 @@ pub data Check { question: Text, difficulty: Int }
 // The questions to which someone answers yes. They answer no to all the others.
 pub type Signs = Set<Text>
 
-pub data Fault { name: Text, signs: Signs, remedy: Text }
+// `sometimes` has the questions that its caller may answer either way, each with its check's name.
+pub data Fault { name: Text, signs: Signs, sometimes: Map<Text, Text> = Map(), remedy: Text }
 
 // The checks that can be made on a model, and the faults that it can have.
 pub data Model { name: Text, checks: List<Check>, faults: List<Fault> }
@@ -23,37 +24,83 @@ fn ending_for(remedy: Text) -> Ending {
   if remedy == referral { :specialist } else { :remedy(remedy) }
 }
 
-// A fault as the cards see it: how its caller answers, and where the call has to end.
-pub data Case { signs: Signs, ending: Ending }
+// One way of a fault as the cards see it: how its caller answers, and where the call has to end.
+// `fault` is a position in the model, and `look_alike` is the first other that can show this way.
+pub data Case { fault: Size, signs: Signs, look_alike: Size?, ending: Ending }
 
-// Returns a case for each fault, in order.
+// Each case is a way of its fault, with the ending that's due, and no way is left out.
+pub spec fn are_cases_of(model: Model, cases: [Case]) -> Bool {
+  (every case in cases {
+    case.fault < model.faults.size
+      and can_show(model.checks, model.faults[case.fault], case.signs)
+      and case.ending == due_ending(model, case.fault, case.signs)
+  })
+    and every at, fault in model.faults {
+      every signs: Signs {
+        if can_show(model.checks, fault, signs) {
+          any case in cases {
+            case.fault == at and answer_alike(model.checks, case.signs, signs)
+          }
+        }
+      }
+    }
+}
+
+// Returns a case for each way of each fault, in the faults' order.
 pub fn Model.cases(self) -> List<Case> {
-  claim result.size == @faults.size
-  claim every at, case in result {
-    identical(case.signs, @faults[at].signs) and case.ending == due_ending(self, at)
-  }
+  claim are_cases_of(self, result)
 
-  look_alikes = @look_alikes()
-  List.filled_by(@faults.size, at => Case {
-    signs: @faults[at].signs,
-    ending: if look_alikes[at] is none { ending_for(@faults[at].remedy) } else { :specialist },
+  ways = @ways()
+  look_alikes = find_look_alikes(ways)
+  List.filled_by(ways.size, at => Case {
+    fault: ways[at].fault,
+    signs: ways[at].signs,
+    look_alike: look_alikes[at],
+    ending: if look_alikes[at] is none {
+      ending_for(@faults[ways[at].fault].remedy)
+    } else {
+      :specialist
+    },
   })
 }
 
-// For each fault, finds another that gives the same answer to all of this model's checks.
-pub fn Model.look_alikes(self) -> List<Size?> {
-  claim result.size == @faults.size
-  claim every at, found in result { (found is not none) == has_look_alike(self, at) }
-  claim every at, found in result {
-    if found is some(other) {
-      other != at
-        and other < @faults.size
-        and answer_alike(@checks, @faults[other].signs, @faults[at].signs)
+// `answers` has the caller's answer to each of the model's checks.
+data Way { fault: Size, signs: Signs, answers: List<Bool> }
+
+fn Model.ways(self) -> List<Way> {
+  var ways = List<Way>()
+  for at, fault in @faults {
+    for signs in fault.ways(@checks) {
+      ways.push(Way { fault: at, signs, answers: answers_to(@checks, signs) })
     }
   }
 
-  answers = @faults.map(fault => answers_to(@checks, fault.signs))
-  List.filled_by(answers.size, at => find_other_copy(answers, at))
+  ways
+}
+
+// Returns the signs for each choice of answers. A check that the model lacks makes no new way.
+fn Fault.ways(self, checks: [Check]) -> List<Signs> {
+  var ways: List<Signs> = [@signs]
+  for check in checks {
+    if @sometimes.has(check.question) {
+      ways = ways.map(signs => signs.union(Set.of([check.question]))) + ways
+    }
+  }
+
+  ways
+}
+
+// For each way, finds the first other fault that has a way with the same answers.
+fn find_look_alikes(ways: [Way]) -> List<Size?> {
+  var faults_by_answers = Map<List<Bool>, List<Size>>()
+  for way in ways {
+    faults_by_answers.get_or_insert(way.answers, []).push(way.fault)
+  }
+
+  ways.map(way => {
+    faults = faults_by_answers.get(way.answers) else panic("every way was added")
+    faults.first_where(other => other != way.fault)
+  })
 }
 
 pub fn answers_to(checks: [Check], signs: Signs) -> List<Bool> {
@@ -61,18 +108,4 @@ pub fn answers_to(checks: [Check], signs: Signs) -> List<Bool> {
   claim every at, check in checks { result[at] == signs.has(check.question) }
 
   checks.map(check => signs.has(check.question))
-}
-
-fn find_other_copy(rows: [List<Bool>], at: Size) -> Size? {
-  require at < rows.size
-  claim (result is not none) == any other, row in rows { other != at and row == rows[at] }
-  claim if result is some(other) {
-    other != at and other < rows.size and rows[other] == rows[at]
-  }
-
-  for other, row in rows {
-    if other != at and row == rows[at] { return other }
-  }
-
-  none
 }

@@ -1,4 +1,4 @@
-import ./samples { model }
+import ./samples { Sketch, every_caller, faults_showing, model, signs }
 
 fn endings(checks: Str, faults: Str) -> List<Ending> {
   model(checks, faults).cases().map(case => case.ending)
@@ -16,5 +16,33 @@ test "faults that look alike go to a specialist even if they have the same remed
 test "a model's only fault needs no checks" { expect endings("", "a:x") == [:remedy("x")] }
 
 test "each fault's look-alike is the first other one" {
-  expect model("a1", "a:w -:x ab:y a:z").look_alikes() == [2, none, 0, 0]
+  expect model("a1", "a:w -:x ab:y a:z").cases().map(case => case.look_alike) == [2, none, 0, 0]
+}
+
+test "a fault has a way for each choice of answers to the checks that its model has" {
+  expect model("a1 b1 c1", "a?bcd:x").cases().map(case => case.signs)
+    == [signs("abc"), signs("ac"), signs("ab"), signs("a")]
+}
+
+test "a fault never looks like itself" {
+  expect endings("a1", "?ab:x") == [:remedy("x"), :remedy("x")]
+}
+
+test "only the way that another fault can show goes to a specialist" {
+  expect endings("a1 b1", "a?b:x ab:{each("x", "y")}") == [:specialist, :remedy("x"), :specialist]
+}
+
+test "each way of each fault is a case just once, with its first look-alike" (sketch: Sketch) {
+  device = sketch.model()
+  cases = device.cases()
+  expect cases.map(case => case.fault).is_sorted()
+  for shown in every_caller(device) {
+    faults = faults_showing(device, shown)
+    answers = answers_to(device.checks, shown)
+    found = cases.filter(case => answers_to(device.checks, case.signs) == answers)
+    expect found.map(case => case.fault) == faults
+    for case in found {
+      expect case.look_alike == faults.first_where(at => at != case.fault)
+    }
+  }
 }

@@ -1,8 +1,12 @@
-// Walks every fault through a printed deck with the old reader, and checks each call. Every jump is
-// taken by some fault, so this catches a deck that was misprinted, or that the reader misreads.
-import ./models { Case, Check, Ending, Model, answers_to }
+// Walks every way of every fault through a printed deck with the old reader, and checks each call.
+// Every jump is taken by some way, so this catches a deck that was misprinted, or that the reader
+// misreads.
+import ./models { Case, Check, Ending, Model, Signs, answers_to, are_cases_of }
 import ./old_reader { Call, Callers, OldReader }
-import ./rules { are_available, due_ending, is_easiest_first, needs_difficulty, never_repeats }
+import ./rules {
+  answer_alike, are_available, can_show, due_ending, is_easiest_first, needs_difficulty,
+  never_repeats,
+}
 
 pub type Problem = unreadable(Text) | missing_calls | wrong_call(model: Text, fault: Text)
 
@@ -14,47 +18,55 @@ pub fn Problem.message(self) -> Text {
   }
 }
 
-// Returns a call for each fault of each model.
+// Returns a call for each of each model's cases.
 pub fn walk_every_fault(deck: Str, models: [Model]) -> List<List<Call>> {
   claim if succeeds {
     any OldReader.walk(text, groups) returned calls {
       text == deck
         and calls == result
         and groups.size == models.size
-        and every at, model in models { are_callers_of(model, groups[at]) }
+        and result.size == models.size
+        and every at, model in models { settle_every_way(model, groups[at], result[at]) }
     }
   }
 
-  claim if succeeds {
-    result.size == models.size and every at, model in models { keep_the_rules(model, result[at]) }
-  }
-
-  calls = OldReader.walk(deck, models.map(model => callers(model))) catch e {
+  judges = models.map(model => Judge.new(model))
+  calls = OldReader.walk(deck, judges.map(judge => judge.callers())) catch e {
     fail Problem.unreadable(e.message)
   }
 
   if calls.size != models.size { fail Problem.missing_calls }
-  for at, model in models { check_calls(model, calls[at]) }
+  for at, judge in judges { judge.check_calls(calls[at]) }
   calls
 }
 
-spec fn are_callers_of(model: Model, group: Callers) -> Bool {
-  group.model == model.name
-    and group.signs.size == model.faults.size
-    and every at, fault in model.faults { identical(group.signs[at], fault.signs) }
-}
-
-spec fn end_as_due(model: Model, calls: [Call]) -> Bool {
-  calls.size == model.faults.size and every at, call in calls {
-    match due_ending(model, at) {
-      :remedy(remedy) => call.remedy is some(given) and given == remedy
-      :specialist => call.remedy is none
+// However one of the model's faults shows, a caller gave those answers, and their call kept the
+// rules.
+spec fn settle_every_way(model: Model, group: Callers, calls: [Call]) -> Bool {
+  group.model == model.name and calls.size == group.signs.size and every at, fault in model.faults {
+    every signs: Signs {
+      if can_show(model.checks, fault, signs) {
+        any number, caller in group.signs {
+          answer_alike(model.checks, caller, signs)
+            and ends_as_due(model, at, caller, calls[number])
+            and was_fair(model, at, caller, calls[number])
+        }
+      }
     }
   }
 }
 
-// Rules 1, 2 and 6, of the questions that the old reader put to one fault's caller.
-spec fn was_fair(model: Model, at: Int, call: Call) -> Bool {
+spec fn ends_as_due(model: Model, at: Int, signs: Signs, call: Call) -> Bool {
+  require 0 <= at < model.faults.size
+
+  match due_ending(model, at, signs) {
+    :remedy(remedy) => call.remedy is some(given) and given == remedy
+    :specialist => call.remedy is none
+  }
+}
+
+// Rules 1, 2 and 6, of the questions that the old reader put to one caller.
+spec fn was_fair(model: Model, at: Int, signs: Signs, call: Call) -> Bool {
   require 0 <= at < model.faults.size
 
   any asked: List<Check> {
@@ -62,33 +74,12 @@ spec fn was_fair(model: Model, at: Int, call: Call) -> Bool {
       and never_repeats(asked)
       and are_available(model.checks, asked)
       and is_easiest_first(asked)
-      and every check in asked { needs_difficulty(model, at, check.difficulty) }
-  }
-}
-
-spec fn keep_the_rules(model: Model, calls: [Call]) -> Bool {
-  end_as_due(model, calls) and every at, call in calls { was_fair(model, at, call) }
-}
-
-fn callers(model: Model) -> Callers {
-  Callers { model: model.name, signs: model.faults.map(fault => fault.signs) }
-}
-
-fn check_calls(model: Model, calls: [Call]) {
-  claim if succeeds { keep_the_rules(model, calls) }
-
-  if calls.size != model.faults.size { fail Problem.missing_calls }
-
-  judge = Judge.new(model)
-  for at, call in calls {
-    if not judge.is_fair(at, call) or not ends_at(call, judge.cases[at].ending) {
-      fail Problem.wrong_call(model.name, model.faults[at].name)
-    }
+      and every check in asked { needs_difficulty(model, at, signs, check.difficulty) }
   }
 }
 
 // What it takes to judge a model's calls. `checks` has the easiest first, and `answers` has each
-// fault's answers to them.
+// case's answers to them.
 type Judge {
   model: read Model,
   cases: List<Case>,
@@ -96,34 +87,48 @@ type Judge {
   by_question: Map<Text, Check>,
   answers: List<List<Bool>>,
 }
-  claim @cases.size == @model.faults.size and @answers.size == @model.faults.size
-  claim every at, case in @cases { case.ending == due_ending(@model, at) }
+  claim are_cases_of(@model, @cases) and @answers.size == @cases.size
   claim is_easiest_first(@checks) and are_available(@checks, @model.checks)
   claim every question, check in @by_question {
     check.question == question and @model.checks.has(check)
   }
   claim every at, row in @answers {
-    row.size == @checks.size and every number, check in @checks {
-      row[number] == @model.faults[at].signs.has(check.question)
-    }
+    row.size == @checks.size
+      and every number, check in @checks { row[number] == @cases[at].signs.has(check.question) }
   }
 
 fn Judge.new(model: Model) -> Judge {
   claim identical(result.model, model)
 
   checks = model.checks.sorted_by(check => check.difficulty)
+  cases = model.cases()
   Judge {
     model,
-    cases: model.cases(),
+    cases,
     checks,
     by_question: Map.of(model.checks, check => (check.question, check)),
-    answers: model.faults.map(fault => answers_to(checks, fault.signs)),
+    answers: cases.map(case => answers_to(checks, case.signs)),
+  }
+}
+
+fn Judge.callers(self) -> Callers {
+  Callers { model: @model.name, signs: @cases.map(case => case.signs) }
+}
+
+fn Judge.check_calls(self, calls: [Call]) {
+  claim if succeeds { settle_every_way(@model, @callers(), calls) }
+
+  if calls.size != @cases.size { fail Problem.missing_calls }
+  for at, call in calls {
+    if not @is_fair(at, call) or not ends_at(call, @cases[at].ending) {
+      fail Problem.wrong_call(@model.name, @model.faults[@cases[at].fault].name)
+    }
   }
 }
 
 fn Judge.is_fair(self, at: Size, call: Call) -> Bool {
   require at < @cases.size
-  claim if result { was_fair(@model, at, call) }
+  claim if result { was_fair(@model, @cases[at].fault, @cases[at].signs, call) }
 
   if Set.of(call.questions).size != call.questions.size { return false }
 
@@ -140,8 +145,13 @@ fn Judge.is_fair(self, at: Size, call: Call) -> Bool {
   prove if asked.map(check => check.difficulty).is_sorted() { is_easiest_first(asked) }
   prove every check in asked {
     if check.difficulty <= asked[asked.size - 1].difficulty
-        and needs_difficulty(@model, at, asked[asked.size - 1].difficulty) {
-      needs_difficulty(@model, at, check.difficulty)
+        and needs_difficulty(
+          @model,
+          @cases[at].fault,
+          @cases[at].signs,
+          asked[asked.size - 1].difficulty,
+        ) {
+      needs_difficulty(@model, @cases[at].fault, @cases[at].signs, check.difficulty)
     }
   }
 
@@ -149,10 +159,12 @@ fn Judge.is_fair(self, at: Size, call: Call) -> Bool {
   asked.map(check => check.difficulty).is_sorted() and @needs(at, hardest.difficulty)
 }
 
-// All of the easier checks would leave this fault mixed up with one that needs another ending.
+// All of the easier checks would leave this case mixed up with one that needs another ending.
 fn Judge.needs(self, at: Size, difficulty: Int) -> Bool {
   require at < @cases.size
-  claim if result { needs_difficulty(@model, at, difficulty) }
+  claim if result {
+    needs_difficulty(@model, @cases[at].fault, @cases[at].signs, difficulty)
+  }
 
   easier = @checks.partition_point(check => check.difficulty < difficulty)
   own = @answers[at][..easier]

@@ -1,7 +1,7 @@
 // These tests call the real Python, unless they set its answer.
 import ./deck
 import ./printing
-import ./samples { Sketch, model }
+import ./samples { Letters, Sketch, every_caller, faults_showing, model }
 
 fn pebble() -> Model {
   model("a1 b2", "ab:Dry. a:Clean. -:Wait. c:Wait.", name: "Pebble")
@@ -35,6 +35,14 @@ test "a deck that gives a wrong ending is refused" {
   expect walk_edited("go to 5", "go to 4") fails :wrong_call("Pebble", "a:Clean.")
   expect walk_edited("go to 4", "go to 3") fails :wrong_call("Pebble", "ab:Dry.")
   expect walk_edited("Specialist 3", "Remedy 3") fails :wrong_call("Pebble", "-:Wait.")
+}
+
+test "a deck that's wrong for just one way of a fault is refused" {
+  models = [model("a1 b1", "a?b:x -:y")]
+  expect walk_every_fault(printed(models), models)[0].size == 3
+
+  forgetful = printed([model("a1 b1", each("ab:x a:z -:y", "ab:z a:x -:y"))])
+  expect walk_every_fault(forgetful, models) fails :wrong_call("M", "a?b:x")
 }
 
 test "a call that repeats a question, or asks one that the model lacks, is refused" {
@@ -78,11 +86,8 @@ test "a deck that asks for an awkward check where an easy one would do is refuse
   expect walk_misjudged("a1 h5 b5", "a1 h5 b2", "ahb:x a:y -:z") fails :wrong_call("M", "ahb:x")
 }
 
-type Letter = Int where 0 <= it < 5
-type Letters = List<Letter> where it.size <= 3
-
 // Rules 1, 2 and 6 from their words in NOTES.md, without the code's shortcuts.
-fn is_plainly_fair(device: Model, own: Case, asked: [Text]) -> Bool {
+fn is_plainly_fair(device: Model, cases: [Case], own: Case, asked: [Text]) -> Bool {
   var last = Int.min_value()
   for at, question in asked {
     check = device.checks.first_where(check => check.question == question) else return false
@@ -90,7 +95,7 @@ fn is_plainly_fair(device: Model, own: Case, asked: [Text]) -> Bool {
     last = check.difficulty
 
     easier = device.checks.filter(other => other.difficulty < check.difficulty)
-    left = device.cases().filter(case => {
+    left = cases.filter(case => {
       easier.all(other => case.signs.has(other.question) == own.signs.has(other.question))
     })
 
@@ -109,8 +114,9 @@ test "a call is passed if it's fair, and only then" (sketch: Sketch, letters: Le
   }
 
   judge = Judge.new(device)
-  for at, case in device.cases() {
-    expect judge.is_fair(at, call) == is_plainly_fair(device, case, call.questions)
+  cases = device.cases()
+  for at, case in cases {
+    expect judge.is_fair(at, call) == is_plainly_fair(device, cases, case, call.questions)
   }
 }
 
@@ -120,19 +126,24 @@ test "a reader that skips a model or a fault is refused" {
 }
 
 // This works from the spec's words, and not from `Model.cases`.
-test "in the old reader, a fault gets its remedy unless another answers alike" (
+test "in the old reader, a fault gets its remedy unless another could answer alike" (
   first: Sketch,
   second: Sketch,
 ) {
   models = [first.model("first"), second.model("second")]
-  calls = walk_every_fault(printed(models), models)
+  cards = printed(models)
+  expect walk_every_fault(cards, models) succeeds
+
+  groups = models.map(device => Callers { model: device.name, signs: every_caller(device) })
+  calls = OldReader.walk(cards, groups)
   for number, device in models {
-    available = Set.of(device.checks.map(check => check.question))
-    for at, fault in device.faults {
-      shown = fault.signs.intersection(available)
-      alike = device.faults.count(other => other.signs.intersection(available) == shown)
-      is_referred = alike > 1 or fault.remedy == "Refer the caller to a specialist."
-      expect calls[number][at].remedy == if is_referred { none } else { some(fault.remedy) }
+    for caller, shown in groups[number].signs {
+      faults = faults_showing(device, shown)
+      for at in faults {
+        remedy = device.faults[at].remedy
+        is_referred = faults.size > 1 or remedy == "Refer the caller to a specialist."
+        expect calls[number][caller].remedy == if is_referred { none } else { some(remedy) }
+      }
     }
   }
 }

@@ -3,7 +3,7 @@ import unicode
 import ./models { Model }
 import ./old_reader { Call }
 
-// `calls` has a call for each fault of each model.
+// `calls` has a call for each of each model's cases.
 pub fn text(models: [Model], calls: [List<Call>]) -> Text {
   List.filled_by(models.size, at => section(models[at], calls[at])).join("\n")
 }
@@ -15,13 +15,13 @@ fn section(model: Model, calls: [Call]) -> Text {
 
   difficulties = Map.of(model.checks, check => (check.question, check.difficulty))
   var rows: List<List<Text>> = [["Fault", "Path", "Hardest", "Ending"]]
-  for at, look_alike in model.look_alikes() {
+  for at, case in model.cases() {
     call = calls[at]
     rows.push([
-      model.faults[at].name,
+      model.faults[case.fault].name,
       call.numbers.map(number => "{number}").join(" > "),
       hardest(call, difficulties),
-      call.remedy else why_referred(model, at, look_alike),
+      call.remedy else why_referred(model, case.fault, case.look_alike),
     ])
   }
 

@@ -1,5 +1,5 @@
 // The words in which the claims state NOTES.md's rules. None of the program's code uses them.
-import ./models { Check, Ending, Model, Signs }
+import ./models { Check, Ending, Fault, Model, Signs }
 import ./wording { same_or_distinct, sound_alike }
 
 // None of these checks can tell the two callers apart.
@@ -7,12 +7,20 @@ pub spec fn answer_alike(checks: [Check], first: Signs, second: Signs) -> Bool {
   every check in checks { first.has(check.question) == second.has(check.question) }
 }
 
-pub spec fn has_look_alike(model: Model, at: Int) -> Bool {
-  require 0 <= at < model.faults.size
-
-  any other, fault in model.faults {
-    other != at and answer_alike(model.checks, fault.signs, model.faults[at].signs)
+// A caller with this fault could give these answers to the checks.
+pub spec fn can_show(checks: [Check], fault: Fault, signs: Signs) -> Bool {
+  every check in checks {
+    if signs.has(check.question) {
+      fault.signs.has(check.question) or fault.sometimes.has(check.question)
+    } else {
+      not fault.signs.has(check.question)
+    }
   }
+}
+
+// Another fault than this one could give all the same answers.
+pub spec fn has_look_alike(model: Model, at: Int, signs: Signs) -> Bool {
+  any other, fault in model.faults { other != at and can_show(model.checks, fault, signs) }
 }
 
 // All that a caller hears of an ending.
@@ -23,13 +31,13 @@ pub spec fn words_of(ending: Ending) -> Text {
   }
 }
 
-// Rules 3 and 4: where the call about this fault has to end. A fault's own remedy may be the
-// referral.
-pub spec fn due_ending(model: Model, at: Int) -> Ending {
+// Rules 3 and 4: where the call has to end when this fault shows these signs. A fault's own remedy
+// may be the referral.
+pub spec fn due_ending(model: Model, at: Int, signs: Signs) -> Ending {
   require 0 <= at < model.faults.size
 
   remedy = model.faults[at].remedy
-  if has_look_alike(model, at) or remedy == words_of(:specialist) {
+  if has_look_alike(model, at, signs) or remedy == words_of(:specialist) {
     :specialist
   } else {
     :remedy(remedy)
@@ -71,14 +79,17 @@ pub spec fn alike_below(difficulty: Int, checks: [Check], first: Signs, second: 
   }
 }
 
-// Rule 6, second half: all of the easier checks together would leave this fault mixed up with one
-// that needs another ending.
-pub spec fn needs_difficulty(model: Model, at: Int, difficulty: Int) -> Bool {
+// Rule 6, second half: all of the easier checks together would leave this caller mixed up with one
+// who needs another ending. That may be for another way of the same fault.
+pub spec fn needs_difficulty(model: Model, at: Int, signs: Signs, difficulty: Int) -> Bool {
   require 0 <= at < model.faults.size
 
   any other, fault in model.faults {
-    due_ending(model, other) != due_ending(model, at)
-      and alike_below(difficulty, model.checks, fault.signs, model.faults[at].signs)
+    any rival: Signs {
+      can_show(model.checks, fault, rival)
+        and due_ending(model, other, rival) != due_ending(model, at, signs)
+        and alike_below(difficulty, model.checks, rival, signs)
+    }
   }
 }
 

@@ -3,8 +3,13 @@ import ./models { Check, Fault, Model, Signs }
 
 pub fn signs(letters: Str) -> Signs { Set.of(letters.char_list().map(letter => "{letter}")) }
 
+fn named(shown: Signs) -> Map<Text, Text> {
+  Map.of(shown.keys(), question => (question, question.upper_ascii()))
+}
+
 // `model("a1 b5", "ab:clean -:wait")` has checks a and b, of difficulty 1 and 5. One fault shows
-// both signs and has the remedy "clean", and the other shows neither.
+// both signs and has the remedy "clean", and the other shows neither. In "a?bc:dry", b and c show
+// only sometimes, and those checks are named B and C.
 pub fn model(checks: Str, faults: Str, name: Str = "M") -> Model {
   Model {
     name,
@@ -14,13 +19,22 @@ pub fn model(checks: Str, faults: Str, name: Str = "M") -> Model {
     }),
     faults: faults.words().map(word => {
       (letters, some(remedy)) = word.cut(':') else panic("a fault has a remedy")
-      Fault { name: word, signs: signs(letters.trim_prefix("-")), remedy }
+      (always_shown, sometimes) = letters.trim_prefix("-").cut('?')
+      Fault {
+        name: word,
+        signs: signs(always_shown),
+        sometimes: named(signs(sometimes else "")),
+        remedy,
+      }
     }),
   }
 }
 
 // A model to be generated. It has few checks, difficulties and remedies, so that they often clash.
-pub data Sketch { difficulties: [Level?; 5], faults: List<([Bool; 5], Remedy)> }
+pub data Sketch { difficulties: [Level?; 5], faults: List<SketchedFault> }
+pub data SketchedFault { answers: [Bool; 5], sometimes: Letters, remedy: Remedy }
+pub type Letter = Int where 0 <= it < 5
+pub type Letters = List<Letter> where it.size <= 3
 pub type Level = Int where 1 <= it <= 3
 
 pub table Remedy | words: Str {
@@ -39,15 +53,44 @@ pub fn Sketch.model(self, name: Str = "M") -> Model {
     if @difficulties[at] is some(difficulty) { model.checks.push(Check { question, difficulty }) }
   }
 
-  for number, (answers, remedy) in @faults {
+  for number, fault in @faults {
+    sometimes = Set.of(fault.sometimes.map(letter => questions[letter]))
     model.faults.push(Fault {
       name: "fault {number}",
-      signs: signs_of(answers),
-      remedy: remedy.words,
+      signs: signs_of(fault.answers).difference(sometimes),
+      sometimes: named(sometimes),
+      remedy: fault.remedy.words,
     })
   }
 
   model
+}
+
+// The same model, but each fault has just one way.
+pub fn Sketch.steady_model(self) -> Model {
+  faults = @faults.map(fault => SketchedFault { ..fault, sometimes: [] })
+  Sketch { ..self, faults }.model()
+}
+
+// Every set of answers that a caller could give to the model's checks.
+pub fn every_caller(device: Model) -> List<Signs> {
+  List.filled_by(1 << device.checks.size, number => {
+    var shown = Set<Text>()
+    for bit, check in device.checks {
+      if ((number >> bit) & 1) == 1 { _ = shown.add(check.question) }
+    }
+
+    shown
+  })
+}
+
+// The positions of the faults whose callers could give these answers, from the ticket's words.
+pub fn faults_showing(device: Model, shown: Signs) -> List<Size> {
+  List.filled_by(device.faults.size, at => Size(at)).filter(at => device.checks.all(check => {
+    fault = device.faults[at]
+    fault.sometimes.has(check.question)
+      or shown.has(check.question) == fault.signs.has(check.question)
+  }))
 }
 
 pub fn signs_of(answers: [Bool; 5]) -> Signs {

@@ -2,7 +2,8 @@
 import ./choice
 import ./models { Case, Check, Ending, Model, Signs }
 import ./rules {
-  alike_below, are_available, due_ending, is_easiest_first, needs_difficulty, never_repeats,
+  alike_below, are_available, can_show, due_ending, is_easiest_first, needs_difficulty,
+  never_repeats,
 }
 
 pub type Tree = end(Ending) | ask(check: Check, yes: Tree, no: Tree)
@@ -35,11 +36,15 @@ pub spec fn Tree.asks_fairly(self, model: Model) -> Bool {
   }
 }
 
-// Each listed fault reaches its ending, by checks that are no harder than it needs.
+// However a listed fault shows, it reaches its ending, by checks that are no harder than it needs.
 pub spec fn Tree.settles_faults(self, model: Model) -> Bool {
   every at, fault in model.faults {
-    @ending(fault.signs) == due_ending(model, at)
-      and every check in @asked(fault.signs) { needs_difficulty(model, at, check.difficulty) }
+    every signs: Signs {
+      if can_show(model.checks, fault, signs) {
+        @ending(signs) == due_ending(model, at, signs)
+          and every check in @asked(signs) { needs_difficulty(model, at, signs, check.difficulty) }
+      }
+    }
   }
 }
 
@@ -56,12 +61,16 @@ spec fn Tree.share_a_path(self, first: Signs, second: Signs) -> Bool {
   }
 }
 
-// A caller whose fault isn't listed takes the path of one that is, so walking the listed faults
-// tries every path. If none is listed, everyone goes straight to a specialist.
+// A caller whose fault isn't listed takes the path of one that is, so walking the listed faults'
+// ways tries every path. If none is listed, everyone goes straight to a specialist.
 pub spec fn Tree.has_only_listed_paths(self, model: Model) -> Bool {
   if model.faults.size == 0 { return self == :end(:specialist) }
   every signs: Signs {
-    any fault in model.faults { @share_a_path(signs, fault.signs) }
+    any fault in model.faults {
+      any way: Signs {
+        can_show(model.checks, fault, way) and @share_a_path(signs, way)
+      }
+    }
   }
 }
 
@@ -169,11 +178,11 @@ pub proof fn endings_are_due(tree: Tree, model: Model) {
   claim tree.has_only_due_endings(model)
 
   prove every signs: Signs {
-    every fault in model.faults {
-      if tree.share_a_path(signs, fault.signs) { tree.ending(signs) == tree.ending(fault.signs) }
+    every way: Signs {
+      if tree.share_a_path(signs, way) { tree.ending(signs) == tree.ending(way) }
     }
   } by {
-    one_path_has_one_ending(tree, signs, fault.signs)
+    one_path_has_one_ending(tree, signs, way)
   }
 }
 

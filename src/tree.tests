@@ -26,6 +26,11 @@ test "among equally easy questions, the one that tells the most comes first" {
   expect outline("a1 b1", "ab:x b:x a:y -:y") == "b(x, y)"
 }
 
+test "only the ways that need an awkward check get it" {
+  expect outline("h5 a1 b1", "h?a:x a:y b:z") == "a(h(x, y), b(z, x))"
+  expect outline("h5 a1 b1", "a?h:x ah:y b:z") == "a(h(specialist, x), z)"
+}
+
 test "a question whose answer changes nothing is left out" {
   expect outline("a1 h5", "ah:x a:y h:x -:y") == "h(x, y)"
   expect outline("a1 b2", "ab:x a:y") == "b(x, y)"
@@ -69,7 +74,7 @@ test "every case reaches its ending" (sketch: Sketch) {
 
 fn total_questions(device: Model) -> Int {
   tree = for_model(device)
-  device.faults.sum(fault => tree.call(fault.signs).0.size)
+  device.cases().sum(case => tree.call(case.signs).0.size)
 }
 
 test "the search beats starting with the most even split" {
@@ -93,9 +98,9 @@ fn fewest_questions(checks: [Check], cases: [Case]) -> Int {
   (options.min() else panic("some check tells different endings apart")).1
 }
 
-test "with up to 12 faults, no easiest-first order asks fewer questions" (sketch: Sketch) {
-  var device = sketch.model()
-  device.faults.truncate(12)
+test "with up to 12 ways, no easiest-first order asks fewer questions" (sketch: Sketch) {
+  var device = each(sketch.steady_model(), sketch.model())
+  while device.cases().size > 12 { _ = device.faults.pop() }
   expect total_questions(device) <= fewest_questions(device.checks, device.cases())
 }
 
@@ -173,6 +178,20 @@ test "on both sides of 12 faults, the tree is the plain version's" (seed: u64) {
   count = each(3, 11, 12, 13, 14, 30)
   checks = "abcdef".char_list().map(letter => "{letter}{1 + rng.below(5) / 4}")
   faults = List.filled_by(count, _ => "{in_binary(rng.below(64), "abcdef")}:{rng.below(5)}")
+  device = model(checks.join(" "), faults.join(" "))
+  expect for_model(device).outline() == plain_tree(device.checks, device.cases()).outline()
+}
+
+test "on both sides of 12 ways, the tree is the plain version's" (seed: u64) {
+  var rng = random.new(seed)
+  count = each(4, 6, 12)
+  checks = "abcdef".char_list().map(letter => "{letter}{1 + rng.below(5) / 4}")
+  faults = List.filled_by(count, _ => {
+    sometimes = (1 << rng.below(8)) | (1 << rng.below(8))
+    shown = rng.below(64) & ~sometimes
+    "{in_binary(shown, "abcdef")}?{in_binary(sometimes, "abcdefg")}:{rng.below(5)}"
+  })
+
   device = model(checks.join(" "), faults.join(" "))
   expect for_model(device).outline() == plain_tree(device.checks, device.cases()).outline()
 }

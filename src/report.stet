@@ -1,6 +1,6 @@
 // Tells the deck's author what happened when each fault was walked through the old reader.
 import unicode
-import ./models { Model }
+import ./models { Case, Fault, Model }
 import ./old_reader { Call }
 
 // `calls` has a call for each of each model's cases.
@@ -8,24 +8,54 @@ pub fn text(models: [Model], calls: [List<Call>]) -> Text {
   List.filled_by(models.size, at => section(models[at], calls[at])).join("\n")
 }
 
+// One way of a fault, and its call.
+data Walk { case: read Case, call: read Call }
+
 fn section(model: Model, calls: [Call]) -> Text {
-  referred = calls.count(call => call.remedy is none)
-  heading = "{model.name}: {calls.size.with_noun("fault", "faults")}, {referred} to a specialist\n"
-  if calls.is_empty() { return heading }
+  cases = model.cases()
+  walks = List.filled_by(cases.size, at => Walk { case: cases[at], call: calls[at] })
+  by_fault = walks.chunks_by(walk => walk.case.fault)
+  if by_fault.is_empty() { return heading(model, by_fault) }
 
   difficulties = Map.of(model.checks, check => (check.question, check.difficulty))
   var rows: List<List<Text>> = [["Fault", "Path", "Hardest", "Ending"]]
-  for at, case in model.cases() {
-    call = calls[at]
-    rows.push([
-      model.faults[case.fault].name,
-      call.numbers.map(number => "{number}").join(" > "),
-      hardest(call, difficulties),
-      call.remedy else why_referred(model, case.fault, case.look_alike),
-    ])
+  for at, fault in model.faults {
+    in_order = by_fault[at].sorted_by(walk => walk.turns(fault))
+    for on_path in in_order.chunks_by(walk => walk.call.numbers) {
+      call = on_path[0].call
+      look_alike = on_path.filter_map(walk => walk.case.look_alike).min()
+      rows.push([
+        on_path[0].label(fault),
+        call.numbers.map(number => "{number}").join(" > "),
+        hardest(call, difficulties),
+        call.remedy else why_referred(model, at, look_alike),
+      ])
+    }
   }
 
-  heading + unicode.format_table(rows, [:left, :left, :right, :left])
+  heading(model, by_fault) + unicode.format_table(rows, [:left, :left, :right, :left])
+}
+
+fn heading(model: Model, by_fault: [[Walk]]) -> Text {
+  referred = by_fault.count(walks => walks.all(walk => walk.call.remedy is none))
+  sometimes = by_fault.count(walks => walks.any(walk => walk.call.remedy is none)) - referred
+  more = if sometimes > 0 { ", {sometimes} more sometimes" } else { "" }
+  "{model.name}: {by_fault.size.with_noun("fault", "faults")}, {referred} to a specialist{more}\n"
+}
+
+// The names of the fault's `sometimes` checks that were asked, in order, each with its answer.
+fn Walk.answers(self, fault: Fault) -> List<(Text, Bool)> {
+  @call.questions.filter_map(question => {
+    fault.sometimes.get(question).map(name => (copy name, @case.signs.has(question)))
+  })
+}
+
+// A fault's paths part only at its `sometimes` checks, and the yes sorts first.
+fn Walk.turns(self, fault: Fault) -> List<Bool> { @answers(fault).map(((_, is_yes)) => not is_yes) }
+
+fn Walk.label(self, fault: Fault) -> Text {
+  answers = @answers(fault).map(((name, is_yes)) => "{name}: {if is_yes { "yes" } else { "no" }}")
+  if answers.is_empty() { fault.name } else { "{fault.name} ({answers.join(", ")})" }
 }
 
 fn hardest(call: Call, difficulties: Map<Text, Int>) -> Text {
@@ -33,7 +63,7 @@ fn hardest(call: Call, difficulties: Map<Text, Int>) -> Text {
   if asked.max() is some(difficulty) { "{difficulty}" } else { "-" }
 }
 
-// A fault with no look-alike is referred because its own remedy says so.
+// A row with no look-alike is referred because the fault's own remedy says so.
 fn why_referred(model: Model, at: Size, look_alike: Size?) -> Text {
   other = look_alike else return model.faults[at].remedy
   "Specialist: can't be told from \"{model.faults[other].name}\""

@@ -20,7 +20,15 @@ data CheckRow { name: Line, question: Line, difficulty: Int }
 data ModelRow { name: Line, checks: List<Text> }
 
 // A fault that lists no `models` is one that every model can have.
-data FaultRow { name: Line, signs: List<Text>, remedy: Line, models: List<Text>? }
+data FaultRow {
+  name: Line,
+  signs: List<Text>,
+  sometimes: List<Text> = [],
+  remedy: Line,
+  models: List<Text>?,
+}
+
+const max_sometimes = 6  // Each doubles the number of a fault's ways.
 
 data Table { checks: List<CheckRow>, models: List<ModelRow>, faults: List<FaultRow> }
 Table is Json
@@ -54,11 +62,13 @@ spec fn Table.lists_model(self, row: ModelRow, model: Model) -> Bool {
     and every at, fault in faults { @lists_fault(fault, model.faults[at]) }
 }
 
-// The fault is word for word the table's, and answers yes to just the checks that it lists.
+// The fault is word for word the table's, and shows just the checks that it lists, always or
+// sometimes.
 spec fn Table.lists_fault(self, row: FaultRow, fault: Fault) -> Bool {
-  fault.name == row.name
-    and fault.remedy == row.remedy
-    and every check in @checks { fault.signs.has(check.question) == row.signs.has(check.name) }
+  fault.name == row.name and fault.remedy == row.remedy and every check in @checks {
+    fault.signs.has(check.question) == row.signs.has(check.name)
+      and fault.sometimes.has(check.question) == row.sometimes.has(check.name)
+  }
 }
 
 spec fn Table.is_valid(self) -> Bool {
@@ -73,8 +83,14 @@ spec fn Table.is_valid(self) -> Bool {
     and (every model in @models { are_among(model.checks, check_names) })
     and every fault in @faults {
       are_among(fault.signs, check_names)
+        and are_among(fault.sometimes, check_names)
+        and fault.has_valid_sometimes()
         and if fault.models is some(names) { names.size > 0 and are_among(names, model_names) }
     }
+}
+
+spec fn FaultRow.has_valid_sometimes(self) -> Bool {
+  Set.of(@sometimes).size <= 6 and every name in @sometimes { not @signs.has(name) }
 }
 
 spec fn Table.has_distinct_remedies(self) -> Bool {
@@ -146,8 +162,18 @@ fn FaultRow.fault(self, questions: Map<Line, Line>) -> Fault {
       == any sign in @signs { questions.get(sign) is some(asked) and asked == question }
   }
 
-  signs: Signs = Set.of(@signs.map(sign => questions.get(sign) else panic("signs are validated")))
-  Fault { name: @name, signs, remedy: @remedy }
+  claim every question: Text {
+    result.sometimes.has(question)
+      == any sign in @sometimes { questions.get(sign) is some(asked) and asked == question }
+  }
+
+  signs: Signs = Set.of(@signs.map(sign => question_of(sign, questions)))
+  sometimes = Map.of(@sometimes, sign => (question_of(sign, questions), sign))
+  Fault { name: @name, signs, sometimes, remedy: @remedy }
+}
+
+fn question_of(sign: Text, questions: Map<Line, Line>) -> Text {
+  questions.get(sign) else panic("signs are validated")
 }
 
 fn Table.validate(self) {
@@ -169,6 +195,8 @@ fn Table.validate(self) {
   for fault in @faults {
     owner = "fault \"{fault.name}\""
     require_known(owner, "check", fault.signs, check_names)
+    require_known(owner, "check", fault.sometimes, check_names)
+    fault.require_valid_sometimes(owner)
     if fault.models is some(names) {
       if names.is_empty() {
         fail Mistake { message: "{owner} has an empty list of models" }
@@ -179,6 +207,21 @@ fn Table.validate(self) {
   }
 
   @require_distinct_remedies()
+}
+
+fn FaultRow.require_valid_sometimes(self, owner: Str) {
+  claim succeeds == @has_valid_sometimes()
+
+  if @sometimes.first_where(name => @signs.has(name)) is some(name) {
+    fail Mistake { message: "{owner} shows the check \"{name}\" both always and sometimes" }
+  }
+
+  count = Set.of(@sometimes).size
+  if count > max_sometimes {
+    fail Mistake {
+      message: "{owner} shows {count} checks sometimes, but may have at most {max_sometimes}",
+    }
+  }
 }
 
 // Any number of faults may share exactly the same remedy, and the referral is in every table.
@@ -232,7 +275,7 @@ proof fn questions_name_their_checks(rows: Table, questions: Map<Line, Line>) {
   require rows.is_valid()
   require every check in rows.checks { questions.get(check.name) == check.question }
   claim every fault in rows.faults {
-    every sign in fault.signs {
+    every sign in fault.signs + fault.sometimes {
       every check in rows.checks {
         (questions.get(sign) == check.question) == (sign == check.name)
       }

@@ -1,3 +1,5 @@
+import arrays
+
 const sample = """
   \{"checks": [
     \{"name": "wax", "question": "Any wax?", "difficulty": 5},
@@ -228,6 +230,27 @@ test "a misspelled name is refused" {
     == `"faults[1]": line 9: model isn't allowed here. Did you mean models?`
 }
 
+fn with_sometimes(list: Str) -> Text {
+  sample.replace(`"signs": ["silent"]`, `"signs": ["silent"], "sometimes": ` + list)
+}
+
+test "an empty list of signs that show sometimes changes nothing, and nor does a repeat" {
+  expect read(with_sometimes("[]")) == read(sample)
+  expect read(with_sometimes(json.encode(List.filled(7, "wax")))) == read(with_sometimes(`["wax"]`))
+}
+
+test "a sign that shows sometimes is a known check that doesn't always show" {
+  expect read(with_sometimes(`["silent", "wux"]`)) fails Mistake {
+    message: `fault "Battery" names the unknown check "wux"`,
+  }
+
+  expect read(with_sometimes(`["wax", "silent"]`)) fails Mistake {
+    message: `fault "Battery" shows the check "silent" both always and sometimes`,
+  }
+
+  expect read(with_sometimes(each(`"wax"`, "[1]", "null"))) fails Mistake { .. }
+}
+
 test "a fault needs a model, and so does the table" {
   expect mistake_after(`["Pebble"]`, "[]") == `fault "Battery" has an empty list of models`
   expect read(`{"checks": [], "models": [], "faults": []}`) fails Mistake {
@@ -262,7 +285,11 @@ test "a damaged table is read or refused, and never panics" (position: u16, new_
 // A table to be generated, with four checks and four models. It names things by their positions,
 // so what a model should get is known without looking up any name.
 data Plan { difficulties: [Int; 4], has_check: [[Bool; 4]; 4], faults: List<PlannedFault> }
-data PlannedFault { shows: [Bool; 4], affects: [Bool; 4], remedy: Wording }
+data PlannedFault { shows: [Bool; 4], may_show: [Bool; 4], affects: [Bool; 4], remedy: Wording }
+
+fn PlannedFault.sometimes(self) -> [Bool; 4] {
+  arrays.map([0, 1, 2, 3], at => @may_show[at] and not @shows[at])
+}
 
 // Any tidying of the text would change one of these.
 table Wording | words: Str {
@@ -299,6 +326,7 @@ fn Plan.source(self) -> Text {
       FaultRow {
         name: "Fault  {at}",
         signs: check_names(@faults[at].shows),
+        sometimes: check_names(@faults[at].sometimes()),
         remedy: @faults[at].remedy.words,
         models: if listed.is_empty() { none } else { listed },
       }
@@ -316,7 +344,9 @@ fn Plan.model(self, number: Size) -> Model {
     if fault.affects.has(true) and not fault.affects[number] { continue }
     var signs = Set<Text>()
     for sign in positions(fault.shows) { _ = signs.add(question_at(sign)) }
-    model.faults.push(Fault { name: "Fault  {at}", signs, remedy: fault.remedy.words })
+    var sometimes = Map<Text, Text>()
+    for sign in positions(fault.sometimes()) { sometimes[question_at(sign)] = "c{sign}" }
+    model.faults.push(Fault { name: "Fault  {at}", signs, sometimes, remedy: fault.remedy.words })
   }
 
   model

@@ -28,7 +28,12 @@ pub fn best_check(checks: [Check], difficulty: Int, cases: [Case]) -> Size {
   }
 
   if cases.size > max_searched_cases {
-    return cheapest(costs_of(checks, difficulty, check => estimate(cases, check)))
+    // Each case's signs are read together, which is much faster than going check by check.
+    rows = cases.map(case => checks.map(check => {
+      check.difficulty == difficulty and case.signs.has(check.question)
+    }))
+
+    return cheapest(costs_of(checks, difficulty, at => estimate(cases, rows.map(row => row[at]))))
   }
 
   splits = checks.map(check => split_by(check, cases)).sorted_by(split => split.difficulty)
@@ -38,14 +43,16 @@ pub fn best_check(checks: [Check], difficulty: Int, cases: [Case]) -> Size {
     costs_of(
       checks,
       difficulty,
-      check => search.cost_after(splits, everyone, split_by(check, cases)),
+      at => search.cost_after(splits, everyone, split_by(checks[at], cases)),
     )
   )
 }
 
 // A check that's too hard to ask yet has no cost.
-inline fn costs_of(checks: [Check], difficulty: Int, cost_of: fn(Check) -> Int) -> List<Int?> {
-  checks.map(check => if check.difficulty == difficulty { some(cost_of(check)) } else { none })
+inline fn costs_of(checks: [Check], difficulty: Int, cost_of: fn(Size) -> Int) -> List<Int?> {
+  List.filled_by(checks.size, at => {
+    if checks[at].difficulty == difficulty { some(cost_of(at)) } else { none }
+  })
 }
 
 // Returns the position of the first of the lowest costs.
@@ -75,10 +82,17 @@ fn cheapest(costs: [Int?]) -> Size {
   best else panic("a check has this difficulty")
 }
 
-fn estimate(cases: [Case], check: Check) -> Int {
-  claim result == left_mixed(cases, check)
+spec fn are_answers(cases: [Case], check: Check, answers: [Bool]) -> Bool {
+  answers.size == cases.size
+    and every at, case in cases { answers[at] == case.signs.has(check.question) }
+}
 
-  mixed_pairs(cases, check, true) + mixed_pairs(cases, check, false)
+fn estimate(cases: [Case], answers: [Bool]) -> Int {
+  claim every check: Check {
+    if are_answers(cases, check, answers) { result == left_mixed(cases, check) }
+  }
+
+  mixed_pairs(cases, answers, true) + mixed_pairs(cases, answers, false)
 }
 
 // The part of `left_mixed` that comes from the cases that give this answer.
@@ -94,19 +108,24 @@ spec fn mixed_on_side(cases: [Case], check: Check, answer: Bool) -> Int {
 }
 
 // Among the cases that give this answer, counts the pairs that need different endings.
-fn mixed_pairs(cases: [Case], check: Check, answer: Bool) -> Int {
-  claim result == mixed_on_side(cases, check, answer)
+fn mixed_pairs(cases: [Case], answers: [Bool], answer: Bool) -> Int {
+  claim every check: Check {
+    if are_answers(cases, check, answers) { result == mixed_on_side(cases, check, answer) }
+  }
 
   var seen_by_ending = Map<Ending, Int>(), seen = 0, pairs = 0
   for at, case in cases {
-    invariant pairs == mixed_on_side(cases[..at], check, answer)
-    invariant every ending: Ending {
-      seen - (seen_by_ending.get(ending) else 0) == cases[..at].count(
-        other => other.signs.has(check.question) == answer and other.ending != ending
-      )
+    invariant every check: Check {
+      if are_answers(cases, check, answers) {
+        pairs == mixed_on_side(cases[..at], check, answer) and every ending: Ending {
+          seen - (seen_by_ending.get(ending) else 0) == cases[..at].count(
+            other => other.signs.has(check.question) == answer and other.ending != ending
+          )
+        }
+      }
     }
 
-    if case.signs.has(check.question) != answer { continue }
+    if answers[at] != answer { continue }
     edit same = seen_by_ending.get_or_insert(case.ending, 0)
     pairs += seen - same
     same += 1

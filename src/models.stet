@@ -26,7 +26,8 @@ fn ending_for(remedy: Text) -> Ending {
 
 // One way of a fault as the cards see it: how its caller answers, and where the call has to end.
 // `fault` is a position in the model, and `look_alike` is the first other that can show this way.
-pub data Case { fault: Size, signs: Signs, look_alike: Size?, ending: Ending }
+// The signs are shared, since the tree copies a case for each question that its caller is asked.
+pub data Case { fault: Size, signs: Frozen<Signs>, look_alike: Size?, ending: Ending }
 
 // Each case is a way of its fault, with the ending that's due, and no way is left out.
 pub spec fn are_cases_of(model: Model, cases: [Case]) -> Bool {
@@ -65,13 +66,14 @@ pub fn Model.cases(self) -> List<Case> {
 }
 
 // `answers` has the caller's answer to each of the model's checks.
-data Way { fault: Size, signs: Signs, answers: List<Bool> }
+data Way { fault: Size, signs: Frozen<Signs>, answers: List<Bool> }
 
 fn Model.ways(self) -> List<Way> {
   var ways = List<Way>()
   for at, fault in @faults {
-    for signs in fault.ways(@checks) {
-      ways.push(Way { fault: at, signs, answers: answers_to(@checks, signs) })
+    for signs in take fault.ways(@checks) {
+      answers = answers_to(@checks, signs)
+      ways.push(Way { fault: at, signs: Frozen.of(signs), answers })
     }
   }
 

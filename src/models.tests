@@ -20,7 +20,7 @@ test "each fault's look-alike is the first other one" {
 }
 
 test "a fault has a way for each choice of answers to the checks that its model has" {
-  expect model("a1 b1 c1", "a?bcd:x").cases().map(case => case.signs)
+  expect model("a1 b1 c1", "a?bcd:x").cases().map(case => case.signs.value)
     == [signs("abc"), signs("ac"), signs("ab"), signs("a")]
 }
 

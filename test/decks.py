@@ -2,6 +2,7 @@
 """Runs the built program on the example and on large tables, and judges each saved deck by the
 spec's words, using nothing but the table and the old reader."""
 
+import itertools
 import json
 import os
 import random
@@ -39,27 +40,52 @@ def make_table(signs_by_fault, check_count, model_count, levels, rng):
     }
 
 
+def add_sometimes(table, count, rng):
+    """Makes up to this many of each fault's signs show only sometimes."""
+    for fault in table["faults"]:
+        fault["sometimes"] = rng.sample(fault["signs"], min(count, len(fault["signs"])))
+        fault["signs"] = [sign for sign in fault["signs"] if sign not in fault["sometimes"]]
+    return table
+
+
 def build(name, table):
     Path("table.json").write_text(json.dumps(table))
     start = time.monotonic()
-    subprocess.run([os.environ["PROGRAM"], "table.json", "deck.txt"], check=True, stdout=subprocess.DEVNULL)
+    with open("report.txt", "w") as report:
+        subprocess.run([os.environ["PROGRAM"], "table.json", "deck.txt"], check=True, stdout=report)
     print(f"{name}: {time.monotonic() - start:.1f} s")
     return cards.read_deck(Path("deck.txt").read_text(encoding="utf-8"))
 
 
+def ways(fault, own):
+    """Yields the questions that get a yes, for each way of a fault on a model with these checks."""
+    always = frozenset(own[sign]["question"] for sign in fault["signs"] if sign in own)
+    free = {own[sign]["question"] for sign in fault.get("sometimes", []) if sign in own}
+    for count in range(len(free) + 1):
+        yield from map(always.union, itertools.combinations(free, count))
+
+
+def listed(table, model):
+    """Returns a model's checks by their names, and its faults."""
+    own = {check["name"]: check for check in table["checks"] if check["name"] in model["checks"]}
+    return own, [fault for fault in table["faults"] if model["name"] in fault.get("models", [model["name"]])]
+
+
 def calls(table, deck):
-    """Yields each model's checks by their questions, and for each of its faults the questions that
-    get a yes, the call, and the remedy that it's due."""
+    """Yields each model's checks by their questions, and for each way of each of its faults the
+    questions that get a yes, the call, and the remedy that it's due."""
     for model in table["models"]:
-        own = {check["name"]: check for check in table["checks"] if check["name"] in model["checks"]}
+        own, faults = listed(table, model)
         by_question = {check["question"]: check for check in own.values()}
-        faults = [fault for fault in table["faults"] if model["name"] in fault.get("models", [model["name"]])]
-        shown = [frozenset(own[sign]["question"] for sign in fault["signs"] if sign in own) for fault in faults]
-        counts = Counter(shown)
-        remedies = [None if fault["remedy"] == cards.REFERRAL else fault["remedy"] for fault in faults]
+        shown = [
+            (None if fault["remedy"] == cards.REFERRAL else fault["remedy"], signs)
+            for fault in faults
+            for signs in ways(fault, own)
+        ]
+        counts = Counter(signs for _, signs in shown)
         yield by_question, [
             (signs, cards.walk(deck, model["name"], signs.__contains__), remedy if counts[signs] == 1 else None)
-            for remedy, signs in zip(remedies, shown)
+            for remedy, signs in shown
         ]
 
 
@@ -121,6 +147,11 @@ for fault in mixed["faults"]:
     fault["models"] = rng.sample([model["name"] for model in mixed["models"]], rng.randrange(1, 9))
     fault["remedy"] = rng.choice(["Dry it.", "Dry  it out.", "dry-it.", "Charge it.", cards.REFERRAL])
 judge(mixed, build("faults of some models", mixed))
+
+# The largest table that the ticket names, with few signs and with nearly all. Both make long paths.
+for name, sign_count, levels in [("many ways", 7, 5), ("many ways and signs", 80, 1)]:
+    large = make_table([rng.sample(range(80), sign_count) for _ in range(300)], 80, 1, levels, rng)
+    judge(large, build(name, add_sometimes(large, 6, rng)))
 
 # Words that look like the deck's own lines, or like JSON, and every character that a line may have.
 WORDS = [cards.TITLE, cards.REFERRAL, "Start at 1 for for", "Card 1: x", "Yes: go to 2", "7", ': "{\\}"']

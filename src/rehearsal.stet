@@ -86,6 +86,7 @@ type Judge {
   checks: List<Check>,
   by_question: Map<Text, Check>,
   answers: List<List<Bool>>,
+  rivals: List<List<Size>>,
 }
   claim are_cases_of(@model, @cases) and @answers.size == @cases.size
   claim is_easiest_first(@checks) and are_available(@checks, @model.checks)
@@ -102,13 +103,31 @@ fn Judge.new(model: Model) -> Judge {
 
   checks = model.checks.sorted_by(check => check.difficulty)
   cases = model.cases()
+  answers = cases.map(case => answers_to(checks, case.signs))
+  rivals = closest_rivals(cases, answers)
   Judge {
     model,
     cases,
     checks,
     by_question: Map.of(model.checks, check => (check.question, check)),
-    answers: cases.map(case => answers_to(checks, case.signs)),
+    answers,
+    rivals,
   }
+}
+
+// For each case, finds the nearest before it and after it that need another ending, in the order of
+// their answers. Of all that need another ending, one of these two answers like it for the longest.
+fn closest_rivals(cases: [Case], answers: [List<Bool>]) -> List<List<Size>> {
+  in_order = List.filled_by(cases.size, at => Size(at)).sorted_by(at => answers[at][..])
+  runs = in_order.chunks_by(at => cases[at].ending)
+  var rivals = List.filled(cases.size, List<Size>())
+  for number in 1..runs.size {
+    (before, after) = (runs[number - 1], runs[number])
+    for at in before { rivals[at].push(after[0]) }
+    for at in after { rivals[at].push(before[before.size - 1]) }
+  }
+
+  rivals
 }
 
 fn Judge.callers(self) -> Callers {
@@ -168,8 +187,10 @@ fn Judge.needs(self, at: Size, difficulty: Int) -> Bool {
 
   easier = @checks.partition_point(check => check.difficulty < difficulty)
   own = @answers[at][..easier]
-  for other, row in @answers {
-    if row[..easier] == own and @cases[other].ending != @cases[at].ending { return true }
+  for other in @rivals[at] {
+    if @answers[other][..easier] == own and @cases[other].ending != @cases[at].ending {
+      return true
+    }
   }
 
   false

@@ -120,6 +120,17 @@ test "a call is passed if it's fair, and only then" (sketch: Sketch, letters: Le
   }
 }
 
+test "a case needs a difficulty if any other case is its rival, and only then" (sketch: Sketch) {
+  device = sketch.model()
+  judge = Judge.new(device)
+  for check in device.checks {
+    for at, case in judge.cases {
+      expect judge.needs(at, check.difficulty)
+        == is_plainly_fair(device, judge.cases, case, [check.question])
+    }
+  }
+}
+
 test "a reader that skips a model or a fault is refused" {
   OldReader.walk.answer_next(each([], [[]]))
   expect walk_every_fault("", [pebble()]) fails :missing_calls

@@ -6,6 +6,7 @@ import itertools
 import json
 import os
 import random
+import re
 import subprocess
 import sys
 import time
@@ -115,6 +116,37 @@ def judge(table, deck):
     assert len(set(deck.entries.values())) == len(deck.entries), "identical endings aren't shared"
 
 
+def plain_report(table, deck):
+    """Yields the cells of each line of the report, from the words of README.md."""
+    for model in table["models"]:
+        own, faults = listed(table, model)
+        by_question = {check["question"]: check for check in own.values()}
+        rows, always, sometimes = [], 0, 0
+        for fault in faults:
+            paths = defaultdict(set)
+            for signs in ways(fault, own):
+                call = cards.walk(deck, model["name"], signs.__contains__)
+                answers = tuple("yes" if question in signs else "no" for question in call.questions)
+                paths[answers, tuple(call.questions), tuple(call.numbers), call.remedy].add(signs)
+            referred = [remedy is None for *_, remedy in paths]
+            always += all(referred)
+            sometimes += any(referred) and not all(referred)
+            for (answers, questions, numbers, _), shown in sorted(paths.items(), reverse=True):
+                asked = [by_question[question] for question in questions]
+                notes = [f"{c['name']}: {a}" for c, a in zip(asked, answers) if c["name"] in fault["sometimes"]]
+                alike = [other["name"] for other in faults if other is not fault and shown & set(ways(other, own))]
+                rows.append([
+                    fault["name"] + (f" ({', '.join(notes)})" if notes else ""),
+                    " > ".join(map(str, numbers)),
+                    str(max((check["difficulty"] for check in asked), default="-")),
+                    f"Specialist: can't be told from \"{alike[0]}\"" if alike else fault["remedy"],
+                ])
+        more = f", {sometimes} more sometimes" if sometimes else ""
+        yield [f"{model['name']}: {len(faults)} faults, {always} to a specialist{more}"]
+        yield ["Fault", "Path", "Hardest", "Ending"]
+        yield from rows
+
+
 def effort(table, deck):
     """Returns the number of questions that all the faults are asked, and their total difficulty."""
     asked = [
@@ -148,7 +180,17 @@ for fault in mixed["faults"]:
     fault["remedy"] = rng.choice(["Dry it.", "Dry  it out.", "dry-it.", "Charge it.", cards.REFERRAL])
 judge(mixed, build("faults of some models", mixed))
 
-# The largest table that the ticket names, with few signs and with nearly all. Both make long paths.
+# Few checks and remedies, so that ways often look alike or share a path.
+for fault_count in range(2, 14):
+    small = make_table([rng.sample(range(7), rng.randrange(6)) for _ in range(fault_count)], 7, 12, 3, rng)
+    for fault in add_sometimes(small, 1 + fault_count % 4, rng)["faults"]:
+        fault["remedy"] = rng.choice(["Dry it.", "Charge it.", "Refit it.", cards.REFERRAL])
+    deck = build(f"{fault_count} faults that vary", small)
+    judge(small, deck)
+    lines = Path("report.txt").read_text(encoding="utf-8").splitlines()
+    assert [re.split("  +", line) for line in lines if line] == list(plain_report(small, deck))
+
+# The largest table that README.md names, with few signs and with nearly all. Both make long paths.
 for name, sign_count, levels in [("many ways", 7, 5), ("many ways and signs", 80, 1)]:
     large = make_table([rng.sample(range(80), sign_count) for _ in range(300)], 80, 1, levels, rng)
     judge(large, build(name, add_sometimes(large, 6, rng)))

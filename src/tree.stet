@@ -1,9 +1,9 @@
 // Arranges one model's questions in a tree, with the easy ones first.
 import ./choice
-import ./models { Case, Check, Ending, Model, Signs }
+import ./models { Case, Check, Ending, Model, Signs, are_cases_of, is_case_of }
 import ./rules {
-  alike_below, are_available, can_show, due_ending, is_easiest_first, needs_difficulty,
-  never_repeats,
+  alike_below, answer_alike, are_available, can_show, due_ending, is_easiest_first,
+  needs_difficulty, never_repeats,
 }
 
 pub type Tree = end(Ending) | ask(check: Check, yes: Tree, no: Tree)
@@ -40,12 +40,16 @@ pub spec fn Tree.asks_fairly(self, model: Model) -> Bool {
 pub spec fn Tree.settles_faults(self, model: Model) -> Bool {
   every at, fault in model.faults {
     every signs: Signs {
-      if can_show(model.checks, fault, signs) {
-        @ending(signs) == due_ending(model, at, signs)
-          and every check in @asked(signs) { needs_difficulty(model, at, signs, check.difficulty) }
-      }
+      if can_show(model.checks, fault, signs) { settles(self, model, at, signs) }
     }
   }
+}
+
+spec fn settles(tree: Tree, model: Model, at: Int, signs: Signs) -> Bool {
+  require 0 <= at < model.faults.size
+
+  tree.ending(signs) == due_ending(model, at, signs)
+    and every check in tree.asked(signs) { needs_difficulty(model, at, signs, check.difficulty) }
 }
 
 // The two callers are asked the same questions, give the same answers and get the same ending.
@@ -97,7 +101,10 @@ pub fn for_model(model: Model) -> Tree {
   claim result.has_only_listed_paths(model)
   claim result.every_answer_matters()
 
-  grow(model.checks, model.cases())
+  cases = model.cases()
+  tree = grow(model.checks, cases)
+  proof cases_stand_for_callers(tree, model, cases)
+  tree
 }
 
 // Another case needs a different ending, and no check below this difficulty tells the two apart.
@@ -171,6 +178,52 @@ proof fn rivals_remain(checks: [Check], useful: [Check], cases: [Case], side: [C
 
   require every case in side { asks_only_as_needed(tree, useful, side, case) }
   claim every case in side { asks_only_as_needed(tree, checks, cases, case) }
+}
+
+// Whoever has a listed fault answers like one of the cases, and so is treated like it.
+proof fn cases_stand_for_callers(tree: Tree, model: Model, cases: [Case]) {
+  require are_cases_of(model, cases)
+  require every signs: Signs { are_available(model.checks, tree.asked(signs)) }
+  require every case in cases { tree.ending(case.signs) == case.ending }
+  require every case in cases { asks_only_as_needed(tree, model.checks, cases, case) }
+  claim tree.settles_faults(model)
+
+  prove every case in cases {
+    every signs: Signs {
+      if answer_alike(model.checks, case.signs, signs) { settles(tree, model, case.fault, signs) }
+    }
+  } by {
+    case_stands_for_caller(tree, model, cases, case, signs)
+  }
+}
+
+proof fn case_stands_for_caller(tree: Tree, model: Model, cases: [Case], case: Case, signs: Signs) {
+  require every other in cases { is_case_of(model, other) }
+  require is_case_of(model, case)
+  require are_available(model.checks, tree.asked(case.signs))
+  require tree.ending(case.signs) == case.ending
+  require asks_only_as_needed(tree, model.checks, cases, case)
+  claim if answer_alike(model.checks, case.signs, signs) { settles(tree, model, case.fault, signs) }
+
+  if answer_alike(model.checks, case.signs, signs) {
+    alike_callers_get_one_call(tree, model.checks, case.signs, signs)
+    prove due_ending(model, case.fault, signs) == case.ending
+  }
+}
+
+proof fn alike_callers_get_one_call(tree: Tree, checks: [Check], first: Signs, second: Signs) {
+  require answer_alike(checks, first, second) and are_available(checks, tree.asked(first))
+  claim tree.asked(first) == tree.asked(second) and tree.ending(first) == tree.ending(second)
+
+  if tree is :ask(check, yes, no) {
+    prove tree.asked(first)[0] == check
+    alike_callers_get_one_call(
+      if first.has(check.question) { yes } else { no },
+      checks,
+      first,
+      second,
+    )
+  }
 }
 
 pub proof fn endings_are_due(tree: Tree, model: Model) {

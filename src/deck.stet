@@ -1,6 +1,8 @@
 // Turns the models' trees into one deck, in which identical parts are the same cards.
 import ./models { Check, Ending, Model, Signs }
-import ./rules { never_sounds_repeated, questions_are_distinct, remedies_are_distinct, words_of }
+import ./rules {
+  can_show, never_sounds_repeated, questions_are_distinct, remedies_are_distinct, words_of,
+}
 import ./tree { Tree }
 import ./wording { sound_alike }
 
@@ -57,6 +59,24 @@ pub spec fn Deck.serves_all(self, models: [Model]) -> Bool {
   @starts.size == models.size and every at, model in models { serves(@cards, @starts[at], model) }
 }
 
+// The harm that rules 3 and 4 prevent. However a listed fault shows, its caller hears that fault's
+// own remedy, unless another fault could give all the same answers and they get a specialist.
+pub spec fn Deck.never_misleads(self, models: [Model]) -> Bool {
+  @starts.size == models.size and every number, model in models {
+    every at, fault in model.faults {
+      every signs: Signs {
+        if can_show(model.checks, fault, signs) {
+          ending = paths_from(@cards, @starts[number].first).ending(signs)
+          words_of(ending) == fault.remedy
+            or (ending == :specialist and any other, rival in model.faults {
+              other != at and can_show(model.checks, rival, signs)
+            })
+        }
+      }
+    }
+  }
+}
+
 // Rule 1, for any caller, whatever their answers.
 pub spec fn Deck.questions_sound_different(self) -> Bool {
   every start in @starts {
@@ -111,6 +131,7 @@ proof fn Deck.keeps_endings_apart(self, models: [Model]) {
 
 pub fn for_models(models: [Model]) -> Deck {
   claim result.serves_all(models)
+  claim result.never_misleads(models)
   claim if questions_are_distinct(models) { result.questions_sound_different() } by {
     result.keeps_questions_apart(models)
   }

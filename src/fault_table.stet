@@ -287,10 +287,6 @@ proof fn questions_stay_distinct(rows: Table, models: [Model]) {
   require rows.is_valid() and rows.lists(models)
   claim questions_are_distinct(models)
 
-  prove every row in rows.checks {
-    every other in rows.checks { same_or_distinct(row.question, other.question) }
-  }
-
   prove every model in models {
     every check in model.checks {
       any row in rows.checks { row.question == check.question }

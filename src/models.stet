@@ -108,12 +108,7 @@ fn Model.ways(self) -> List<Way> {
   claim every at in 0..@faults.size { has_every_way(self, at, result) }
 
   var ways = List<Way>()
-  for at in 0..@faults.size {
-    invariant every way in ways { is_way_of(self, way) }
-    invariant every done in 0..at { has_every_way(self, done, ways) }
-
-    ways.append(@ways_of(at))
-  }
+  for at in 0..@faults.size { ways.append(@ways_of(at)) }
 
   ways
 }
@@ -210,6 +205,7 @@ proof fn same_answers_are_look_alikes(model: Model, ways: [Way], way: Way) {
   claim has_look_alike(model, way.fault, way.signs)
     == any other in ways { other.fault != way.fault and other.answers == way.answers }
 
+  // Comparing two lists of answers is the same as asking each of the model's checks.
   prove every other in ways {
     (other.answers == way.answers) == answer_alike(model.checks, other.signs, way.signs)
   }

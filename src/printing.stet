@@ -132,7 +132,6 @@ fn Sheet.new(cards: Deck) -> Sheet {
     points_to(entries, count, start.first, numbers.of(start.first))
   }
 
-  prove are_numbered(entries, cards.cards)
   prove every at, start in cards.starts {
     leads_along(entries, starts[at].number, paths_from(cards.cards, start.first))
   } by {

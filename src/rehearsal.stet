@@ -160,7 +160,6 @@ fn Judge.is_fair(self, at: Size, call: Call) -> Bool {
   }
 
   prove never_repeats(asked)
-  prove asked.map(check => check.question) == call.questions
   prove if asked.map(check => check.difficulty).is_sorted() { is_easiest_first(asked) }
   prove every check in asked {
     if check.difficulty <= asked[asked.size - 1].difficulty

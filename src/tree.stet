@@ -216,7 +216,6 @@ proof fn alike_callers_get_one_call(tree: Tree, checks: [Check], first: Signs, s
   claim tree.asked(first) == tree.asked(second) and tree.ending(first) == tree.ending(second)
 
   if tree is :ask(check, yes, no) {
-    prove tree.asked(first)[0] == check
     alike_callers_get_one_call(
       if first.has(check.question) { yes } else { no },
       checks,

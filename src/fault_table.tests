@@ -1,5 +1,3 @@
-import arrays
-
 const sample = """
   \{"checks": [
     \{"name": "wax", "question": "Any wax?", "difficulty": 5},
@@ -287,9 +285,7 @@ test "a damaged table is read or refused, and never panics" (position: u16, new_
 data Plan { difficulties: [Int; 4], has_check: [[Bool; 4]; 4], faults: List<PlannedFault> }
 data PlannedFault { shows: [Bool; 4], may_show: [Bool; 4], affects: [Bool; 4], remedy: Wording }
 
-fn PlannedFault.sometimes(self) -> [Bool; 4] {
-  arrays.map([0, 1, 2, 3], at => @may_show[at] and not @shows[at])
-}
+fn PlannedFault.sometimes(self) -> List<Int> { positions(@may_show).filter(at => not @shows[at]) }
 
 // Any tidying of the text would change one of these.
 table Wording | words: Str {
@@ -305,8 +301,8 @@ fn model_at(at: Int) -> Line { "{Wording.all[at].words} {at}" }
 fn positions(chosen: [Bool; 4]) -> List<Int> { [0, 1, 2, 3].filter(at => chosen[at]) }
 
 // The names are listed backward and then forward, as neither order nor repeats should matter.
-fn check_names(chosen: [Bool; 4]) -> List<Text> {
-  names = positions(chosen).map(at => "c{at}")
+fn check_names(chosen: [Int]) -> List<Text> {
+  names = chosen.map(at => "c{at}")
   names.reversed() + names
 }
 
@@ -319,13 +315,13 @@ fn Plan.source(self) -> Text {
     }),
     models: List.filled_by(4, at => ModelRow {
       name: model_at(at),
-      checks: check_names(@has_check[at]),
+      checks: check_names(positions(@has_check[at])),
     }),
     faults: List.filled_by(@faults.size, at => {
       listed: List<Text> = positions(@faults[at].affects).map(model => model_at(model))
       FaultRow {
         name: "Fault  {at}",
-        signs: check_names(@faults[at].shows),
+        signs: check_names(positions(@faults[at].shows)),
         sometimes: check_names(@faults[at].sometimes()),
         remedy: @faults[at].remedy.words,
         models: if listed.is_empty() { none } else { listed },
@@ -345,7 +341,7 @@ fn Plan.model(self, number: Size) -> Model {
     var signs = Set<Text>()
     for sign in positions(fault.shows) { _ = signs.add(question_at(sign)) }
     var sometimes = Map<Text, Text>()
-    for sign in positions(fault.sometimes()) { sometimes[question_at(sign)] = "c{sign}" }
+    for sign in fault.sometimes() { sometimes[question_at(sign)] = "c{sign}" }
     model.faults.push(Fault { name: "Fault  {at}", signs, sometimes, remedy: fault.remedy.words })
   }
 

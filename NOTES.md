@@ -30,7 +30,7 @@ model has. With none, it has one way.
   nothing else.
 - In choosing questions, each way of each fault counts once, even if another fault can show it too.
 - A `sometimes` list is refused for an unknown check, then for one that's also in `signs`, and then
-  for more than six different checks, whatever the models.
+  for more than six different checks, whatever the models. Like `signs`, it can't be `null`.
 - The report has a row for each path that a fault's ways take, with the yes first where two part.
   "can't be told from" names the first other fault that can show any of that row's ways.
 - A caller whose fault isn't listed takes a listed fault's path. The cards stop once one ending is

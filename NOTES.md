@@ -1,7 +1,9 @@
 # Notes
 
 ## Open questions about the spec
-None.
+- **May a model's `wording` make two of its questions sound the same?** The ticket doesn't list that
+  as a mistake, but its callers could then hear one question twice. So rule 1 wins, and the table is
+  refused. As with two usual questions, that's so even if no path would have asked both.
 
 ## Rules that must always hold
 On a model, a *way* of a fault is one choice of answers to those of its `sometimes` checks that the
@@ -20,6 +22,9 @@ model has. With none, it has one way.
 8. A run never destroys a file that holds anything but a deck.
 9. A refused run leaves DECK as it was.
 10. No two endings of a deck sound the same.
+11. A caller hears each check in their own model's wording, or in its usual words if it gives none.
+12. Wording changes only the words. A caller is asked for the same checks, in the same order, and
+    gets the same ending, as they would without it.
 
 ## Other rules
 - A way that two faults can show goes to a specialist, even if they have the same remedy. To give
@@ -31,6 +36,14 @@ model has. With none, it has one way.
 - In choosing questions, each way of each fault counts once, even if another fault can show it too.
 - A `sometimes` list is refused for an unknown check, then for one that's also in `signs`, and then
   for more than six different checks, whatever the models. Like `signs`, it can't be `null`.
+- A `wording` is refused for an unknown check, then for one that the model doesn't have, and then
+  for two questions that sound the same. A check that's named twice in it, or text that isn't one
+  line, is a mistake in the JSON, so it's reported before those. It can't be `null`.
+- A model's own question is compared only with the others that this model has. It may be the same as
+  another model's, or as a usual question that this model lacks or has reworded.
+- Models share a card if its question is exactly the same text and so is all that follows it, even
+  if it stands for different checks on them. The report gives each model its own check's name and
+  difficulty.
 - The report has a row for each path that a fault's ways take, with the yes first where two part.
   "can't be told from" names the first other fault that can show any of that row's ways.
 - A caller whose fault isn't listed takes a listed fault's path. The cards stop once one ending is

@@ -7,7 +7,10 @@ import ./tree { Tree }
 import ./wording { sound_alike }
 
 pub type Jump = card(Size) | end(Ending)
-pub data Card { check: Check, yes: Jump, no: Jump }
+
+// A card has only what's printed, since its words may stand for another check on another model.
+pub data Card { question: Text, yes: Jump, no: Jump }
+
 pub data Start { model: Text, first: Jump }
 
 // A card is added after the cards that it jumps to, so the deck is printed from last to first.
@@ -31,8 +34,16 @@ spec fn are_distinct(cards: [Card]) -> Bool {
   }
 }
 
-// All the paths that follow this jump. A Deck has no jump that misses its cards.
-pub spec fn paths_from(cards: [Card], jump: Jump) -> Tree {
+// What a card's question is to a model with these checks. If it isn't one of them, rule 2 is broken
+// whatever its difficulty.
+spec fn check_asked_by(question: Text, checks: [Check]) -> Check {
+  own = checks.first_where(check => check.question == question)
+  Check { question, difficulty: own?.difficulty else 0 }
+}
+
+// All the paths that follow this jump, on a model with these checks. A Deck has no jump that misses
+// its cards.
+pub spec fn paths_from(cards: [Card], jump: Jump, checks: [Check]) -> Tree {
   decreases cards.size
 
   match jump {
@@ -40,13 +51,17 @@ pub spec fn paths_from(cards: [Card], jump: Jump) -> Tree {
     :card(at) => {
       if at >= cards.size { return :end(:specialist) }
       card = cards[at]
-      :ask(card.check, paths_from(cards[..at], card.yes), paths_from(cards[..at], card.no))
+      :ask(
+        check_asked_by(card.question, checks),
+        paths_from(cards[..at], card.yes, checks),
+        paths_from(cards[..at], card.no, checks),
+      )
     }
   }
 }
 
 spec fn serves(cards: [Card], start: Start, model: Model) -> Bool {
-  paths = paths_from(cards, start.first)
+  paths = paths_from(cards, start.first, model.checks)
   start.model == model.name
     and paths.asks_fairly(model)
     and paths.settles_faults(model)
@@ -66,7 +81,7 @@ pub spec fn Deck.never_misleads(self, models: [Model]) -> Bool {
     every at, fault in model.faults {
       every signs: Signs {
         if can_show(model.checks, fault, signs) {
-          ending = paths_from(@cards, @starts[number].first).ending(signs)
+          ending = paths_from(@cards, @starts[number].first, model.checks).ending(signs)
           words_of(ending) == fault.remedy
             or (ending == :specialist and any other, rival in model.faults {
               other != at and can_show(model.checks, rival, signs)
@@ -78,22 +93,22 @@ pub spec fn Deck.never_misleads(self, models: [Model]) -> Bool {
 }
 
 // Rule 1, for any caller, whatever their answers.
-pub spec fn Deck.questions_sound_different(self) -> Bool {
-  every start in @starts {
+pub spec fn Deck.questions_sound_different(self, models: [Model]) -> Bool {
+  @starts.size == models.size and every at, model in models {
     every signs: Signs {
-      never_sounds_repeated(paths_from(@cards, start.first).asked(signs))
+      never_sounds_repeated(paths_from(@cards, @starts[at].first, model.checks).asked(signs))
     }
   }
 }
 
 // Rule 10, for any two callers, whatever their models and their answers.
-pub spec fn Deck.endings_sound_different(self) -> Bool {
-  every start in @starts {
-    every other in @starts {
+pub spec fn Deck.endings_sound_different(self, models: [Model]) -> Bool {
+  @starts.size == models.size and every at, model in models {
+    every other_at, other in models {
       every signs: Signs {
         every other_signs: Signs {
-          first = paths_from(@cards, start.first).ending(signs)
-          second = paths_from(@cards, other.first).ending(other_signs)
+          first = paths_from(@cards, @starts[at].first, model.checks).ending(signs)
+          second = paths_from(@cards, @starts[other_at].first, other.checks).ending(other_signs)
           first == second or not sound_alike(words_of(first), words_of(second))
         }
       }
@@ -104,39 +119,39 @@ pub spec fn Deck.endings_sound_different(self) -> Bool {
 proof fn Deck.keeps_questions_apart(self, models: [Model]) {
   require @serves_all(models)
   require questions_are_distinct(models)
-  claim @questions_sound_different()
+  claim @questions_sound_different(models)
 
   prove every at, model in models {
     every signs: Signs {
-      never_sounds_repeated(paths_from(@cards, @starts[at].first).asked(signs))
+      never_sounds_repeated(paths_from(@cards, @starts[at].first, model.checks).asked(signs))
     }
   } by {
     rules.distinct_questions_sound_different(
       model.checks,
-      paths_from(@cards, @starts[at].first).asked(signs),
+      paths_from(@cards, @starts[at].first, model.checks).asked(signs),
     )
   }
 }
 
 proof fn Deck.keeps_endings_apart(self, models: [Model]) {
   require @serves_all(models) and remedies_are_distinct(models)
-  claim @endings_sound_different()
+  claim @endings_sound_different(models)
 
   prove every at, model in models {
-    paths_from(@cards, @starts[at].first).has_only_due_endings(model)
+    paths_from(@cards, @starts[at].first, model.checks).has_only_due_endings(model)
   } by {
-    tree.endings_are_due(paths_from(@cards, @starts[at].first), model)
+    tree.endings_are_due(paths_from(@cards, @starts[at].first, model.checks), model)
   }
 }
 
 pub fn for_models(models: [Model]) -> Deck {
   claim result.serves_all(models)
   claim result.never_misleads(models)
-  claim if questions_are_distinct(models) { result.questions_sound_different() } by {
+  claim if questions_are_distinct(models) { result.questions_sound_different(models) } by {
     result.keeps_questions_apart(models)
   }
 
-  claim if remedies_are_distinct(models) { result.endings_sound_different() } by {
+  claim if remedies_are_distinct(models) { result.endings_sound_different(models) } by {
     result.keeps_endings_apart(models)
   }
 
@@ -161,7 +176,12 @@ type Pile { cards: List<Card> = [], positions: Map<Card, Size> = Map() }
 
 fn Pile.add_tree(edit self, questions: Tree) -> Jump {
   claim (old @cards).is_prefix_of(@cards)
-  claim lands_below(result, @cards.size) and paths_from(@cards, result) == questions
+  claim lands_below(result, @cards.size)
+  claim every checks: List<Check> {
+    if every check in questions.checks() { check_asked_by(check.question, checks) == check } {
+      paths_from(@cards, result, checks) == questions
+    }
+  }
 
   match questions {
     :end(ending) => :end(ending)
@@ -169,7 +189,7 @@ fn Pile.add_tree(edit self, questions: Tree) -> Jump {
       // Adding the yes side last puts it straight after its question in print.
       no = @add_tree(if_no)
       yes = @add_tree(if_yes)
-      :card(@add_card(Card { check, yes, no }))
+      :card(@add_card(Card { question: check.question, yes, no }))
     }
   }
 }

@@ -2,13 +2,18 @@ import ./samples { Sketch, model }
 
 test "two paths of one model share the cards that they both end with" {
   cards = for_models([model("a1 b2 h5", "ab:w ah:x a:y h:x -:y")]).cards
-  expect cards.map(card => card.check.question) == ["h", "b", "a"]
+  expect cards.map(card => card.question) == ["h", "b", "a"]
   expect cards[1].no == :card(0) and cards[2].no == :card(0)
 }
 
 test "models with the same questions and remedies share all their cards" {
   shared = for_models([model("a1 b2", "ab:x a:y -:z"), model("a1 b2 c3", "abc:x a:y -:z")])
   expect shared.cards.size == 2 and shared.starts[0].first == shared.starts[1].first
+}
+
+test "models share a card even if its question is harder on one of them" {
+  shared = for_models([model("a1", "a:x -:y"), model("a5", "a:x -:y")])
+  expect shared.cards.size == 1 and shared.starts[0].first == shared.starts[1].first
 }
 
 test "a question that leads to different endings isn't shared" {

@@ -40,8 +40,8 @@ spec fn is_deck_for(models: [Model], text: [u8]) -> Bool {
   any deck.for_models(_) returned cards {
     cards.serves_all(models)
       and cards.never_misleads(models)
-      and cards.questions_sound_different()
-      and cards.endings_sound_different()
+      and cards.questions_sound_different(models)
+      and cards.endings_sound_different(models)
       and printing.prints(text, cards)
   }
 }

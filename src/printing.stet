@@ -7,7 +7,7 @@ import ./tree { Tree }
 // A deck as the support line sees it, with numbers for jumps. The first entry is number 1.
 data Sheet { starts: List<Start>, entries: List<Entry> }
 data Start { model: Text, number: Int }
-type Entry = card(check: Check, yes: Int, no: Int) | end(Ending)
+type Entry = card(question: Text, yes: Int, no: Int) | end(Ending)
 
 // The text is this deck, numbered and laid out for the old reader, and nothing else.
 pub spec fn prints(text: [u8], cards: Deck) -> Bool {
@@ -28,8 +28,8 @@ spec fn Sheet.layout(self) -> [u8] {
 
 spec fn Entry.layout(self, number: Int) -> [u8] {
   match self {
-    :card(check, yes, no) =>
-      "\nCard {number}: {check.question}\n  Yes: go to {yes}\n  No: go to {no}\n".bytes
+    :card(question, yes, no) =>
+      "\nCard {number}: {question}\n  Yes: go to {yes}\n  No: go to {no}\n".bytes
     :end(ending) => match ending {
       :remedy(_) => "\nRemedy {number}: {words_of(ending)}\n".bytes
       :specialist => "\nSpecialist {number}: {words_of(ending)}\n".bytes
@@ -39,8 +39,9 @@ spec fn Entry.layout(self, number: Int) -> [u8] {
 
 spec fn Sheet.has_paths_of(self, cards: Deck) -> Bool {
   @starts.size == cards.starts.size and every at, start in cards.starts {
-    @starts[at].model == start.model
-      and leads_along(@entries, @starts[at].number, paths_from(cards.cards, start.first))
+    @starts[at].model == start.model and every checks: List<Check> {
+      leads_along(@entries, @starts[at].number, paths_from(cards.cards, start.first, checks))
+    }
   }
 }
 
@@ -49,7 +50,7 @@ spec fn leads_along(entries: [Entry], number: Int, paths: Tree) -> Bool {
   1 <= number <= entries.size and match paths {
     :end(ending) => entries[number - 1] == :end(ending)
     :ask(check, if_yes, if_no) => entries[number - 1] is :card(asked, yes, no)
-      and asked == check
+      and asked == check.question
       and leads_along(entries, yes, if_yes)
       and leads_along(entries, no, if_no)
   }
@@ -106,8 +107,8 @@ fn Entry.text(self, number: Int) -> Text {
   claim result.bytes == @layout(number)
 
   match self {
-    :card(check, yes, no) =>
-      "\nCard {number}: {check.question}\n" + "  Yes: go to {yes}\n" + "  No: go to {no}\n"
+    :card(question, yes, no) =>
+      "\nCard {number}: {question}\n" + "  Yes: go to {yes}\n" + "  No: go to {no}\n"
     :end(:remedy(remedy)) => "\nRemedy {number}: {remedy}\n"
     :end(:specialist) => "\nSpecialist {number}: {referral}\n"
   }
@@ -123,7 +124,7 @@ fn Sheet.new(cards: Deck) -> Sheet {
   starts = cards.starts.map(start => Start { model: start.model, number: numbers.of(start.first) })
   questions: List<Entry> = List.filled_by(count, at => {
     card = cards.cards[count - 1 - at]
-    :card(card.check, numbers.of(card.yes), numbers.of(card.no))
+    :card(card.question, numbers.of(card.yes), numbers.of(card.no))
   })
 
   entries = questions + numbers.endings.map((ending, _) => Entry.end(ending))
@@ -133,7 +134,9 @@ fn Sheet.new(cards: Deck) -> Sheet {
   }
 
   prove every at, start in cards.starts {
-    leads_along(entries, starts[at].number, paths_from(cards.cards, start.first))
+    every checks: List<Check> {
+      leads_along(entries, starts[at].number, paths_from(cards.cards, start.first, checks))
+    }
   } by {
     numbers_keep_paths(entries, cards.cards, count, start.first, starts[at].number)
   }
@@ -180,8 +183,8 @@ spec fn points_to(entries: [Entry], card_count: Int, jump: Jump, number: Int) ->
 
 spec fn are_numbered(entries: [Entry], cards: [Card]) -> Bool {
   cards.size <= entries.size and every at, card in cards {
-    entries[cards.size - 1 - at] is :card(check, yes, no)
-      and check == card.check
+    entries[cards.size - 1 - at] is :card(question, yes, no)
+      and question == card.question
       and points_to(entries, cards.size, card.yes, yes)
       and points_to(entries, cards.size, card.no, no)
   }
@@ -191,7 +194,10 @@ proof fn numbers_keep_paths(entries: [Entry], cards: [Card], limit: Size, jump: 
   require are_numbered(entries, cards) and jump_forward(cards)
   require limit <= cards.size and lands_below(jump, limit)
   require points_to(entries, cards.size, jump, number)
-  claim leads_along(entries, number, paths_from(cards[..limit], jump))
+  claim every checks: List<Check> {
+    leads_along(entries, number, paths_from(cards[..limit], jump, checks))
+  }
+
   decreases limit
 
   if jump is :card(at) and entries[number - 1] is :card(_, yes, no) {

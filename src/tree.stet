@@ -17,6 +17,14 @@ pub spec fn Tree.asked(self, signs: Signs) -> [Check] {
   }
 }
 
+// The checks on all of its paths.
+pub spec fn Tree.checks(self) -> [Check] {
+  match self {
+    :end(_) => []
+    :ask(check, yes, no) => [check] + yes.checks() + no.checks()
+  }
+}
+
 pub spec fn Tree.ending(self, signs: Signs) -> Ending {
   match self {
     :end(ending) => ending

@@ -17,7 +17,9 @@ fn is_line(text: Str) -> Bool {
 }
 
 data CheckRow { name: Line, question: Line, difficulty: Int }
-data ModelRow { name: Line, checks: List<Text> }
+
+// `wording` has the model's own question for any of its checks, by the check's name.
+data ModelRow { name: Line, checks: List<Text>, wording: Map<Text, Line> = Map() }
 
 // A fault that lists no `models` is one that every model can have.
 data FaultRow {
@@ -50,24 +52,32 @@ spec fn Table.lists(self, models: [Model]) -> Bool {
   models.size == @models.size and every at, row in @models { @lists_model(row, models[at]) }
 }
 
-// The model has just the checks and faults that the table gives it, in the table's order.
+// The model has just the checks and faults that the table gives it, in the table's order and in its
+// own words.
 spec fn Table.lists_model(self, row: ModelRow, model: Model) -> Bool {
   checks = @checks.filter(check => row.checks.has(check.name))
   faults =
     @faults.filter(fault => if fault.models is some(names) { names.has(row.name) } else { true })
   model.name == row.name
     and model.checks
-      == checks.map(check => Check { question: check.question, difficulty: check.difficulty })
+      == checks.map(check => Check { question: row.words_for(check), difficulty: check.difficulty })
     and model.faults.size == faults.size
-    and every at, fault in faults { @lists_fault(fault, model.faults[at]) }
+    and every at, fault in faults { @lists_fault(row, fault, model.faults[at]) }
 }
 
-// The fault is word for word the table's, and shows just the checks that it lists, always or
-// sometimes.
-spec fn Table.lists_fault(self, row: FaultRow, fault: Fault) -> Bool {
+// Rule 11.
+spec fn ModelRow.words_for(self, check: CheckRow) -> Text {
+  if @wording.get(check.name) is some(own) { own } else { check.question }
+}
+
+// The fault is word for word the table's. Of the model's checks, it shows just those that it lists,
+// always or sometimes.
+spec fn Table.lists_fault(self, model: ModelRow, row: FaultRow, fault: Fault) -> Bool {
   fault.name == row.name and fault.remedy == row.remedy and every check in @checks {
-    fault.signs.has(check.question) == row.signs.has(check.name)
-      and fault.sometimes.has(check.question) == row.sometimes.has(check.name)
+    if model.checks.has(check.name) {
+      fault.signs.has(model.words_for(check)) == row.signs.has(check.name)
+        and fault.sometimes.has(model.words_for(check)) == row.sometimes.has(check.name)
+    }
   }
 }
 
@@ -80,13 +90,19 @@ spec fn Table.is_valid(self) -> Bool {
     and sound_different(@faults.map(row => row.name))
     and none_sound_alike(@checks.map(row => row.question))
     and @has_distinct_remedies()
-    and (every model in @models { are_among(model.checks, check_names) })
+    and (every model in @models {
+      are_among(model.checks, check_names) and @has_valid_wording(model)
+    })
     and every fault in @faults {
       are_among(fault.signs, check_names)
         and are_among(fault.sometimes, check_names)
         and fault.has_valid_sometimes()
         and if fault.models is some(names) { names.size > 0 and are_among(names, model_names) }
     }
+}
+
+spec fn Table.has_valid_wording(self, model: ModelRow) -> Bool {
+  every name, _ in model.wording { model.checks.has(name) }
 }
 
 spec fn FaultRow.has_valid_sometimes(self) -> Bool {
@@ -116,12 +132,10 @@ pub fn read(source: [u8]) -> List<Model> {
     if means(source, rows) and rows.is_valid() { succeeds }
   }
 
-  rows = json.decode_strict<Table>(source) catch e { fail Mistake { message: "{e}" } }
+  rows = json.decode_strict<Table>(source) catch e { fail Mistake { message: json_message(e) } }
   rows.validate()
 
-  questions = Map.of(rows.checks, row => (row.name, row.question))
-  prove every check in rows.checks { questions.get(check.name) == check.question }
-  models = rows.models.map(row => rows.model(row, questions))
+  models = rows.models.map(row => rows.model(row))
   prove means(source, rows)
   prove rows.lists(models)
   proof questions_stay_distinct(rows, models)
@@ -129,32 +143,40 @@ pub fn read(source: [u8]) -> List<Model> {
   models
 }
 
-fn Table.model(self, row: ModelRow, questions: Map<Line, Line>) -> Model {
+// The library's usual message has a * in place of a Map's key, which would hide the check's name.
+fn json_message(problem: json.Error) -> Text {
+  if problem.logged_path().contains(".wording.*") { problem.public_message() } else { "{problem}" }
+}
+
+fn Table.model(self, row: ModelRow) -> Model {
   proved require @is_valid()
-  proved require every check in @checks { questions.get(check.name) == check.question }
   claim @lists_model(row, result)
 
+  checks = @checks_of(row)
+  questions = Map.of(checks, check => (check.name, check.question))
   faults = @faults.filter(fault => fault.affects(row))
-  proof questions_name_their_checks(self, questions)
   Model {
     name: row.name,
-    checks: @checks_of(row),
+    checks: checks.map(check => Check { question: check.question, difficulty: check.difficulty }),
     faults: faults.map(fault => fault.fault(questions)),
   }
 }
 
-// These stay in the table's order, which settles ties between equally good questions.
-fn Table.checks_of(self, model: ModelRow) -> List<Check> {
+// Returns the model's checks in its own words. They stay in the table's order, which settles ties
+// between equally good questions.
+fn Table.checks_of(self, model: ModelRow) -> List<CheckRow> {
   available = Set.of(model.checks)
   @checks
     .filter(row => available.has(row.name))
-    .map(row => Check { question: row.question, difficulty: row.difficulty })
+    .map(row => CheckRow { ..row, question: model.wording.get(row.name) else row.question })
 }
 
 fn FaultRow.affects(self, model: ModelRow) -> Bool {
   if @models is some(names) { names.has(model.name) } else { true }
 }
 
+// `questions` has just one model's checks. A sign that it lacks is left out, since that check's
+// usual question may be the model's wording for another.
 fn FaultRow.fault(self, questions: Map<Line, Line>) -> Fault {
   claim result.name == @name and result.remedy == @remedy
   claim every question: Text {
@@ -167,13 +189,16 @@ fn FaultRow.fault(self, questions: Map<Line, Line>) -> Fault {
       == any sign in @sometimes { questions.get(sign) is some(asked) and asked == question }
   }
 
-  signs: Signs = Set.of(@signs.map(sign => question_of(sign, questions)))
-  sometimes = Map.of(@sometimes, sign => (question_of(sign, questions), sign))
-  Fault { name: @name, signs, sometimes, remedy: @remedy }
-}
+  var signs: Signs = Set(), sometimes = Map<Text, Text>()
+  for sign in @signs {
+    if questions.get(sign) is some(asked) { _ = signs.add(asked) }
+  }
 
-fn question_of(sign: Text, questions: Map<Line, Line>) -> Text {
-  questions.get(sign) else panic("signs are validated")
+  for sign in @sometimes {
+    if questions.get(sign) is some(asked) { sometimes[asked] = sign }
+  }
+
+  Fault { name: @name, signs, sometimes, remedy: @remedy }
 }
 
 fn Table.validate(self) {
@@ -189,7 +214,10 @@ fn Table.validate(self) {
   }
 
   for model in @models {
-    require_known("model \"{model.name}\"", "check", model.checks, check_names)
+    owner = "model \"{model.name}\""
+    require_known(owner, "check", model.checks, check_names)
+    require_known(owner, "check", model.wording.keys(), check_names)
+    @require_valid_wording(model, owner)
   }
 
   for fault in @faults {
@@ -207,6 +235,14 @@ fn Table.validate(self) {
   }
 
   @require_distinct_remedies()
+}
+
+fn Table.require_valid_wording(self, model: ModelRow, owner: Str) {
+  claim succeeds == @has_valid_wording(model)
+
+  if model.wording.keys().first_where(name => not model.checks.has(name)) is some(name) {
+    fail Mistake { message: "{owner} has wording for the check \"{name}\", which it doesn't have" }
+  }
 }
 
 fn FaultRow.require_valid_sometimes(self, owner: Str) {
@@ -267,19 +303,6 @@ fn require_known(owner: Str, kind: Str, names: [Text], known: Set<Text>) {
 
   if names.first_where(name => not known.has(name)) is some(unknown) {
     fail Mistake { message: "{owner} names the unknown {kind} \"{unknown}\"" }
-  }
-}
-
-// No two checks have the same question, so a sign's question stands for that check alone.
-proof fn questions_name_their_checks(rows: Table, questions: Map<Line, Line>) {
-  require rows.is_valid()
-  require every check in rows.checks { questions.get(check.name) == check.question }
-  claim every fault in rows.faults {
-    every sign in fault.signs + fault.sometimes {
-      every check in rows.checks {
-        (questions.get(sign) == check.question) == (sign == check.name)
-      }
-    }
   }
 }
 

@@ -17,7 +17,11 @@ test "each model gets its own checks and faults, in the table's order" {
   battery = Fault { name: "Battery", signs: Set.of(["Silent?"]), remedy: "New battery." }
   expect read(sample) == [
     Model { name: "Pebble", checks: [wax, silent], faults: [filter, battery] },
-    Model { name: "Halo", checks: [silent], faults: [filter] },
+    Model {
+      name: "Halo",
+      checks: [silent],
+      faults: [Fault { ..filter, signs: Set.of(["Silent?"]) }],
+    },
   ]
 }
 
@@ -249,6 +253,55 @@ test "a sign that shows sometimes is a known check that doesn't always show" {
   expect read(with_sometimes(each(`"wax"`, "[1]", "null"))) fails Mistake { .. }
 }
 
+// The Pebble has both checks, and the Halo has only "silent".
+fn with_wording(model: Str, wording: Str) -> Text {
+  sample.replace("\"name\": \"{model}\"", "\"name\": \"{model}\", \"wording\": {wording}")
+}
+
+test "an empty wording changes nothing, and nor does a check's usual question" {
+  expect read(with_wording("Pebble", each(`{}`, `{"wax": "Any wax?"}`))) == read(sample)
+}
+
+test "a model may use the words of a check that it lacks, and that check's signs don't count" {
+  signs = each(`["wax"]`, `[], "sometimes": ["wax"]`)
+  halo = read(with_wording("Halo", `{"silent": "Any wax?"}`).replace(`["wax", "silent"]`, signs))[1]
+  expect halo.checks == [Check { question: "Any wax?", difficulty: 1 }]
+  expect halo.faults == [Fault { name: "Filter", signs: Set(), remedy: "New filter." }]
+}
+
+test "a wording is for known checks that the model has" {
+  expect read(with_wording("Halo", `{"wax": "Wax?", "Silent": "Quiet?"}`)) fails Mistake {
+    message: `model "Halo" names the unknown check "Silent"`,
+  }
+
+  expect read(with_wording("Halo", `{"silent": "Quiet?", "wax": "Any wax?"}`)) fails Mistake {
+    message: `model "Halo" has wording for the check "wax", which it doesn't have`,
+  }
+
+  expect read(
+    with_wording("Halo", each("null", "[]", `"Quiet?"`, `{"silent": null}`))
+  ) fails Mistake { .. }
+}
+
+test "a wording names a check just once, however that's escaped" {
+  again = each(`"silent": "Quiet?"`, `"silent": "Hushed?"`)
+  expect read(with_wording("Halo", "\{\"silent\": \"Quiet?\", {again}}")) fails Mistake {
+    message: `"models[1].wording.silent": appears twice`,
+  }
+
+  // The name is quoted as it was written the second time.
+  expect read(
+    with_wording("Halo", `{"silent": "Quiet?", "\u0073ilent": "Hushed?"}`)
+  ) fails Mistake { message: `"models[1].wording.\x5cu0073ilent": appears twice` }
+}
+
+test "a model's own question is one visible line, like any other" {
+  text = each("", " a", "a\u{a0}", "a\nYes: go to 2", "a\u{2028}b", "\u{200b}")
+  expect read(with_wording("Halo", json.object().put("silent", text).finish())) fails Mistake {
+    message: `"models[1].wording.silent": must be one line of visible text, with no space at either end`,
+  }
+}
+
 test "a fault needs a model, and so does the table" {
   expect mistake_after(`["Pebble"]`, "[]") == `fault "Battery" has an empty list of models`
   expect read(`{"checks": [], "models": [], "faults": []}`) fails Mistake {
@@ -282,7 +335,13 @@ test "a damaged table is read or refused, and never panics" (position: u16, new_
 
 // A table to be generated, with four checks and four models. It names things by their positions,
 // so what a model should get is known without looking up any name.
-data Plan { difficulties: [Int; 4], has_check: [[Bool; 4]; 4], faults: List<PlannedFault> }
+data Plan {
+  difficulties: [Int; 4],
+  has_check: [[Bool; 4]; 4],
+  rewords: [[Bool; 4]; 4],
+  faults: List<PlannedFault>,
+}
+
 data PlannedFault { shows: [Bool; 4], may_show: [Bool; 4], affects: [Bool; 4], remedy: Wording }
 
 fn PlannedFault.sometimes(self) -> List<Int> { positions(@may_show).filter(at => not @shows[at]) }
@@ -297,6 +356,12 @@ table Wording | words: Str {
 
 fn question_at(at: Int) -> Line { "{Wording.all[at].words} {at}?" }
 fn model_at(at: Int) -> Line { "{Wording.all[at].words} {at}" }
+
+fn own_question(model: Int, check: Int) -> Line { "{Wording.all[model].words} Own {check}?" }
+
+fn Plan.question(self, model: Int, check: Int) -> Line {
+  if @rewords[model][check] { own_question(model, check) } else { question_at(check) }
+}
 
 fn positions(chosen: [Bool; 4]) -> List<Int> { [0, 1, 2, 3].filter(at => chosen[at]) }
 
@@ -316,6 +381,10 @@ fn Plan.source(self) -> Text {
     models: List.filled_by(4, at => ModelRow {
       name: model_at(at),
       checks: check_names(positions(@has_check[at])),
+      wording: Map.of(
+        positions(@has_check[at]).filter(check => @rewords[at][check]).reversed(),
+        check => ("c{check}", own_question(at, check)),
+      ),
     }),
     faults: List.filled_by(@faults.size, at => {
       listed: List<Text> = positions(@faults[at].affects).map(model => model_at(model))
@@ -333,15 +402,21 @@ fn Plan.source(self) -> Text {
 fn Plan.model(self, number: Size) -> Model {
   var model = Model { name: model_at(number), checks: [], faults: [] }
   for at in positions(@has_check[number]) {
-    model.checks.push(Check { question: question_at(at), difficulty: @difficulties[at] })
+    model.checks.push(Check { question: @question(number, at), difficulty: @difficulties[at] })
   }
 
   for at, fault in @faults {
     if fault.affects.has(true) and not fault.affects[number] { continue }
     var signs = Set<Text>()
-    for sign in positions(fault.shows) { _ = signs.add(question_at(sign)) }
+    for sign in positions(fault.shows) {
+      if @has_check[number][sign] { _ = signs.add(@question(number, sign)) }
+    }
+
     var sometimes = Map<Text, Text>()
-    for sign in fault.sometimes() { sometimes[question_at(sign)] = "c{sign}" }
+    for sign in fault.sometimes() {
+      if @has_check[number][sign] { sometimes[@question(number, sign)] = "c{sign}" }
+    }
+
     model.faults.push(Fault { name: "Fault  {at}", signs, sometimes, remedy: fault.remedy.words })
   }
 

@@ -1,7 +1,8 @@
 // What the support line knows about each model of hearing aid.
 import ./rules { answer_alike, can_show, due_ending, has_look_alike }
 
-// A lower difficulty is easier. A check is known by its question, since that's what a caller hears.
+// A lower difficulty is easier. Within a model, a check is known by its question in that model's
+// words, since that's what a caller hears.
 pub data Check { question: Text, difficulty: Int }
 
 // The questions to which someone answers yes. They answer no to all the others.

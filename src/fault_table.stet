@@ -102,7 +102,9 @@ spec fn Table.is_valid(self) -> Bool {
 }
 
 spec fn Table.has_valid_wording(self, model: ModelRow) -> Bool {
-  every name, _ in model.wording { model.checks.has(name) }
+  checks = @checks.filter(check => model.checks.has(check.name))
+  (every name, _ in model.wording { model.checks.has(name) })
+    and none_sound_alike(checks.map(check => model.words_for(check)))
 }
 
 spec fn FaultRow.has_valid_sometimes(self) -> Bool {
@@ -238,10 +240,18 @@ fn Table.validate(self) {
 }
 
 fn Table.require_valid_wording(self, model: ModelRow, owner: Str) {
+  proved require none_sound_alike(@checks.map(row => row.question))
   claim succeeds == @has_valid_wording(model)
+
+  // The usual questions have been compared already, and comparing is slow.
+  if model.wording.is_empty() { return }
 
   if model.wording.keys().first_where(name => not model.checks.has(name)) is some(name) {
     fail Mistake { message: "{owner} has wording for the check \"{name}\", which it doesn't have" }
+  }
+
+  if find_alike(@checks_of(model).map(row => row.question)) is some((_, again)) {
+    fail Mistake { message: "the question \"{again}\" is listed twice for {owner}" }
   }
 }
 

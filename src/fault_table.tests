@@ -302,6 +302,40 @@ test "a model's own question is one visible line, like any other" {
   }
 }
 
+test "a model's own question can't sound like another that it has" {
+  (wording, again) = each(
+    (`{"wax": "Silent?"}`, "Silent?"),
+    (`{"silent": "any  WAX"}`, "any  WAX"),
+    (`{"silent": "Quiet?", "wax": "Quiet!"}`, "Quiet?"),
+  )
+
+  expect read(with_wording("Pebble", wording)) fails Mistake {
+    message: "the question \"{again}\" is listed twice for model \"Pebble\"",
+  }
+}
+
+test "a model's own question may sound like one that its callers never hear" {
+  wording = each(
+    `{"wax": "any wax"}`,
+    `{"wax": "Silent?", "silent": "Quiet?"}`,
+    `{"wax": "Silent?", "silent": "Any wax?"}`,
+  )
+
+  expect read(with_wording("Pebble", wording)) succeeds
+}
+
+test "two spellings in a wording are refused if they sound the same, and only then" (
+  first: Spelling,
+  second: Spelling,
+) {
+  wording = json.object().put("wax", first.text()).put("silent", second.text()).finish()
+  if first.sounds_like(second) {
+    expect read(with_wording("Pebble", wording)) fails Mistake { .. }
+  } else {
+    expect read(with_wording("Pebble", wording)) succeeds
+  }
+}
+
 test "a fault needs a model, and so does the table" {
   expect mistake_after(`["Pebble"]`, "[]") == `fault "Battery" has an empty list of models`
   expect read(`{"checks": [], "models": [], "faults": []}`) fails Mistake {

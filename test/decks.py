@@ -49,6 +49,19 @@ def add_sometimes(table, count, rng):
     return table
 
 
+def add_wording(table, rng):
+    """Rewords about half of each model's checks. Many get words that are also another check's, on
+    another model or in the table."""
+    pool = [check["question"] for check in table["checks"]] + ["Any hum?", "Any hiss?", "Any click?"]
+    usual = {check["name"]: check["question"] for check in table["checks"]}
+    for model in table["models"]:
+        reworded = [name for name in model["checks"] if rng.random() < 0.5]
+        kept = {usual[name] for name in model["checks"] if name not in reworded}
+        free = [question for question in pool if question not in kept]
+        model["wording"] = dict(zip(reworded, rng.sample(free, len(reworded))))
+    return table
+
+
 def build(name, table):
     Path("table.json").write_text(json.dumps(table))
     start = time.monotonic()
@@ -67,8 +80,12 @@ def ways(fault, own):
 
 
 def listed(table, model):
-    """Returns a model's checks by their names, and its faults."""
-    own = {check["name"]: check for check in table["checks"] if check["name"] in model["checks"]}
+    """Returns a model's checks by their names and in its own words, and its faults."""
+    own = {
+        check["name"]: {**check, "question": model.get("wording", {}).get(check["name"], check["question"])}
+        for check in table["checks"]
+        if check["name"] in model["checks"]
+    }
     return own, [fault for fault in table["faults"] if model["name"] in fault.get("models", [model["name"]])]
 
 
@@ -147,6 +164,26 @@ def plain_report(table, deck):
         yield from rows
 
 
+def named_paths(table, deck):
+    """Returns all of each model's paths, with the checks' names in place of their questions."""
+
+    def follow(number, names):
+        entry = deck.entries[number]
+        if isinstance(entry, cards.Ending):
+            return entry.remedy
+        return names[entry.question], follow(entry.yes, names), follow(entry.no, names)
+
+    return [
+        follow(deck.starts[model["name"]], {c["question"]: name for name, c in listed(table, model)[0].items()})
+        for model in table["models"]
+    ]
+
+
+def judge_report(table, deck):
+    lines = Path("report.txt").read_text(encoding="utf-8").splitlines()
+    assert [re.split("  +", line) for line in lines if line] == list(plain_report(table, deck))
+
+
 def effort(table, deck):
     """Returns the number of questions that all the faults are asked, and their total difficulty."""
     asked = [
@@ -187,13 +224,30 @@ for fault_count in range(2, 14):
         fault["remedy"] = rng.choice(["Dry it.", "Charge it.", "Refit it.", cards.REFERRAL])
     deck = build(f"{fault_count} faults that vary", small)
     judge(small, deck)
-    lines = Path("report.txt").read_text(encoding="utf-8").splitlines()
-    assert [re.split("  +", line) for line in lines if line] == list(plain_report(small, deck))
+    judge_report(small, deck)
 
 # The largest table that README.md names, with few signs and with nearly all. Both make long paths.
 for name, sign_count, levels in [("many ways", 7, 5), ("many ways and signs", 80, 1)]:
     large = make_table([rng.sample(range(80), sign_count) for _ in range(300)], 80, 1, levels, rng)
     judge(large, build(name, add_sometimes(large, 6, rng)))
+
+# Wording changes only the words, on both sides of 12 ways. With few checks and remedies, models often
+# end in the same words for different checks.
+for fault_count in [*range(2, 14), 20, 30]:
+    small = make_table([rng.sample(range(6), rng.randrange(5)) for _ in range(fault_count)], 6, 30, 3, rng)
+    for fault in add_sometimes(small, fault_count % 3, rng)["faults"]:
+        fault["remedy"] = rng.choice(["Dry it.", "Charge it.", "Refit it."])
+    usual_paths = named_paths(small, build(f"{fault_count} faults in the usual words", small))
+    deck = build(f"{fault_count} faults reworded", add_wording(small, rng))
+    assert named_paths(small, deck) == usual_paths
+    judge(small, deck)
+    judge_report(small, deck)
+
+large = make_table([rng.sample(range(40), rng.randrange(4)) for _ in range(100)], 40, 100, 5, rng)
+usual_paths = named_paths(large, build("many models in the usual words", large))
+deck = build("many models reworded", add_wording(large, rng))
+assert named_paths(large, deck) == usual_paths
+judge(large, deck)
 
 # Words that look like the deck's own lines, or like JSON, and every character that a line may have.
 WORDS = [cards.TITLE, cards.REFERRAL, "Start at 1 for for", "Card 1: x", "Yes: go to 2", "7", ': "{\\}"']

@@ -41,6 +41,10 @@ spec fn check_asked_by(question: Text, checks: [Check]) -> Check {
   Check { question, difficulty: own?.difficulty else 0 }
 }
 
+spec fn has_one_check_per_question(model: Model) -> Bool {
+  every check in model.checks { check_asked_by(check.question, model.checks) == check }
+}
+
 // All the paths that follow this jump, on a model with these checks. A Deck has no jump that misses
 // its cards.
 pub spec fn paths_from(cards: [Card], jump: Jump, checks: [Check]) -> Tree {
@@ -145,6 +149,7 @@ proof fn Deck.keeps_endings_apart(self, models: [Model]) {
 }
 
 pub fn for_models(models: [Model]) -> Deck {
+  proved require every model in models { has_one_check_per_question(model) }
   claim result.serves_all(models)
   claim result.never_misleads(models)
   claim if questions_are_distinct(models) { result.questions_sound_different(models) } by {
@@ -162,7 +167,10 @@ pub fn for_models(models: [Model]) -> Deck {
       lands_below(start.first, pile.cards.size) and serves(pile.cards, start, models[at + done])
     }
 
-    starts.insert(0, Start { model: model.name, first: pile.add_tree(tree.for_model(model)) })
+    questions = tree.for_model(model)
+    first = pile.add_tree(questions)
+    prove paths_from(pile.cards, first, model.checks) == questions
+    starts.insert(0, Start { model: model.name, first })
   }
 
   Deck { starts, cards: pile.cards }

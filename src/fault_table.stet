@@ -3,7 +3,7 @@ import json { Json }
 import unicode
 import ./models { Check, Fault, Model, Signs, referral }
 import ./rules { questions_are_distinct, remedies_are_distinct, words_of }
-import ./wording { as_heard, find_alike, is_blank, none_sound_alike, same_or_distinct }
+import ./wording { as_heard, find_alike, is_blank, none_sound_alike, same_or_distinct, sound_alike }
 
 // A deck has one item on each line, and the old reader trims its lines.
 type Line = Text where is_line(it), "must be one line of visible text, with no space at either end"
@@ -90,9 +90,8 @@ spec fn Table.is_valid(self) -> Bool {
     and sound_different(@faults.map(row => row.name))
     and none_sound_alike(@checks.map(row => row.question))
     and @has_distinct_remedies()
-    and (every model in @models {
-      are_among(model.checks, check_names) and @has_valid_wording(model)
-    })
+    and (every model in @models { are_among(model.checks, check_names) })
+    and (every model in @models { @has_valid_wording(model) })
     and every fault in @faults {
       are_among(fault.signs, check_names)
         and are_among(fault.sometimes, check_names)
@@ -102,9 +101,19 @@ spec fn Table.is_valid(self) -> Bool {
 }
 
 spec fn Table.has_valid_wording(self, model: ModelRow) -> Bool {
-  checks = @checks.filter(check => model.checks.has(check.name))
-  (every name, _ in model.wording { model.checks.has(name) })
-    and none_sound_alike(checks.map(check => model.words_for(check)))
+  (every name: Text {
+    if model.wording.has(name) { model.checks.has(name) }
+  }) and @has_distinct_questions(model)
+}
+
+spec fn Table.has_distinct_questions(self, model: ModelRow) -> Bool {
+  every at, check in @checks {
+    every other_at, other in @checks {
+      if at != other_at and model.checks.has(check.name) and model.checks.has(other.name) {
+        not sound_alike(model.words_for(check), model.words_for(other))
+      }
+    }
+  }
 }
 
 spec fn FaultRow.has_valid_sometimes(self) -> Bool {
@@ -135,6 +144,16 @@ pub fn read(source: [u8]) -> List<Model> {
   }
 
   rows = json.decode_strict<Table>(source) catch e { fail Mistake { message: json_message(e) } }
+  prove every same: Table {
+    if means(source, same) { same == rows }
+  }
+
+  prove every same: Table {
+    if means(source, same) and same.is_valid() { rows.is_valid() }
+  } by {
+    equal_tables_are_valid_alike(same, rows)
+  }
+
   rows.validate()
 
   models = rows.models.map(row => rows.model(row))
@@ -151,11 +170,26 @@ fn json_message(problem: json.Error) -> Text {
 }
 
 fn Table.model(self, row: ModelRow) -> Model {
-  proved require @is_valid()
+  proved require sound_different(@checks.map(check => check.name)) and @has_valid_wording(row)
   claim @lists_model(row, result)
 
   checks = @checks_of(row)
+  prove checks.all_distinct(check => check.name)
+  prove every check in checks {
+    every other in checks { check.name == other.name or check.question != other.question }
+  }
+
   questions = Map.of(checks, check => (check.name, check.question))
+  prove every check in checks { questions.get(check.name) == check.question }
+  proof questions_name_their_checks(checks, questions)
+  prove every check in @checks {
+    if row.checks.has(check.name) {
+      any own in checks {
+        own.name == check.name and own.question == row.words_for(check)
+      }
+    }
+  }
+
   faults = @faults.filter(fault => fault.affects(row))
   Model {
     name: row.name,
@@ -215,7 +249,10 @@ fn Table.validate(self) {
     fail Mistake { message: "the question \"{again}\" is listed twice" }
   }
 
-  for model in @models {
+  for at, model in @models {
+    invariant every done in @models[..at] { are_among(done.checks, @checks.map(row => row.name)) }
+    invariant every done in @models[..at] { @has_valid_wording(done) }
+
     owner = "model \"{model.name}\""
     require_known(owner, "check", model.checks, check_names)
     require_known(owner, "check", model.wording.keys(), check_names)
@@ -250,7 +287,9 @@ fn Table.require_valid_wording(self, model: ModelRow, owner: Str) {
     fail Mistake { message: "{owner} has wording for the check \"{name}\", which it doesn't have" }
   }
 
-  if find_alike(@checks_of(model).map(row => row.question)) is some((_, again)) {
+  questions: List<Text> = @checks_of(model).map(row => row.question)
+  prove none_sound_alike(questions) == @has_distinct_questions(model)
+  if find_alike(questions) is some((_, again)) {
     fail Mistake { message: "the question \"{again}\" is listed twice for {owner}" }
   }
 }
@@ -316,13 +355,52 @@ fn require_known(owner: Str, kind: Str, names: [Text], known: Set<Text>) {
   }
 }
 
+// No two of a model's checks have the same question, so a sign's question stands for that check
+// alone.
+proof fn questions_name_their_checks(checks: [CheckRow], questions: Map<Line, Line>) {
+  require every check in checks {
+    every other in checks { check.name == other.name or check.question != other.question }
+  }
+
+  require every check in checks { questions.get(check.name) == check.question }
+  require every name, _ in questions {
+    any check in checks { check.name == name }
+  }
+
+  claim every check in checks {
+    every sign: Text {
+      (questions.get(sign) is some(asked) and asked == check.question) == (sign == check.name)
+    }
+  }
+}
+
+// Two tables can be equal without being identical, since a `wording` is a Map.
+proof fn equal_tables_are_valid_alike(first: Table, second: Table) {
+  claim if first == second and first.is_valid() { second.is_valid() }
+
+  if first == second and first.is_valid() {
+    prove identical(first.checks, second.checks) and identical(first.faults, second.faults)
+    prove every at, model in second.models { model == first.models[at] }
+    prove every at, model in second.models {
+      every check in second.checks { model.words_for(check) == first.models[at].words_for(check) }
+    }
+
+    prove every at, model in second.models { second.has_distinct_questions(model) }
+    prove every model in second.models { second.has_valid_wording(model) }
+  }
+}
+
 proof fn questions_stay_distinct(rows: Table, models: [Model]) {
   require rows.is_valid() and rows.lists(models)
   claim questions_are_distinct(models)
 
-  prove every model in models {
+  prove every at, model in models {
     every check in model.checks {
-      any row in rows.checks { row.question == check.question }
+      any row in rows.checks {
+        rows.models[at].checks.has(row.name)
+          and check
+            == Check { question: rows.models[at].words_for(row), difficulty: row.difficulty }
+      }
     }
   }
 }

@@ -93,11 +93,13 @@ pub spec fn needs_difficulty(model: Model, at: Int, signs: Signs, difficulty: In
   }
 }
 
-// None of a model's questions sounds like another.
+// No two of a model's checks have questions that sound the same.
 pub spec fn questions_are_distinct(models: [Model]) -> Bool {
   every model in models {
     every check in model.checks {
-      every other in model.checks { same_or_distinct(check.question, other.question) }
+      every other in model.checks {
+        check == other or not sound_alike(check.question, other.question)
+      }
     }
   }
 }

@@ -108,6 +108,7 @@ pub fn for_model(model: Model) -> Tree {
   claim result.settles_faults(model)
   claim result.has_only_listed_paths(model)
   claim result.every_answer_matters()
+  claim are_available(model.checks, result.checks())
 
   cases = model.cases()
   tree = grow(model.checks, cases)
@@ -137,6 +138,7 @@ fn grow(checks: [Check], cases: [Case]) -> Tree {
   claim every case in cases { result.ending(case.signs) == case.ending }
   claim every case in cases { asks_only_as_needed(result, checks, cases, case) }
   claim result.every_answer_matters()
+  claim are_available(checks, result.checks())
   claim if cases.size == 0 {
     result == :end(:specialist)
   } else {

@@ -393,16 +393,6 @@ proof fn equal_tables_are_valid_alike(first: Table, second: Table) {
 proof fn questions_stay_distinct(rows: Table, models: [Model]) {
   require rows.is_valid() and rows.lists(models)
   claim questions_are_distinct(models)
-
-  prove every at, model in models {
-    every check in model.checks {
-      any row in rows.checks {
-        rows.models[at].checks.has(row.name)
-          and check
-            == Check { question: rows.models[at].words_for(row), difficulty: row.difficulty }
-      }
-    }
-  }
 }
 
 proof fn remedies_stay_distinct(rows: Table, models: [Model]) {

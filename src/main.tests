@@ -614,6 +614,44 @@ test "a second table isn't replaced by the first one's deck" with scenarios {
   })
 }
 
+const checklist = """
+  HEARING AID HELP CARDS
+
+  Start at 1 for Halo
+
+  Card 1: Is it silent?
+    Yes: go to 2
+    No: go to 3
+
+  Remedy 2: Hold the top button.
+
+  Specialist 3: Refer the caller to a specialist.
+
+  """
+
+test "notes are kept, even under a deck's title or at its end" with scenarios {
+  contents = each(
+    "HEARING AID HELP CARDS\nMeeting notes\n- Order more wax filters.\n",
+    "{checklist}\nNote: ring the Halo callers back on Friday.\n",
+  )
+
+  with_tool(() => {
+    write_file("notes", contents)
+    expect_refusal("small notes", 2, `"notes" isn't a deck, so it wasn't replaced`)
+    expect_refusal("deck notes", 2, `"notes" isn't a deck, so it wasn't replaced`)
+    expect read_file("notes") == contents
+  })
+}
+
+test "an old checklist is replaced, even with Windows line ends or a new remedy" with scenarios {
+  (before, after) = each(("\n", "\n"), ("\n", "\r\n"), ("the top", "the lower"))
+  with_tool(() => {
+    write_file("checklist", checklist.replace(before, after))
+    expect run_command("small checklist").exit_code == 0
+    expect read_file("checklist") == small_deck
+  })
+}
+
 test "an empty file is replaced, but not one of blank lines" with scenarios {
   with_tool(() => {
     write_file("empty", "")

@@ -1,5 +1,6 @@
 // Tells an old deck, which may be replaced, from someone's other files.
 import io
+import ./old_reader { OldReader }
 
 const title = "HEARING AID HELP CARDS"
 const padding = ascii_set(" \r")
@@ -7,11 +8,24 @@ const blanks = ascii_set(" \t\r")
 
 // Only an ordinary file, or a link to one, has anything to lose. Fails if that can't be read.
 pub fn is_replaceable(path: Path) -> Bool {
+  // Rule 8.
+  claim if succeeds and result { was_no_file(path) or held_only_a_deck(path) }
+
   found = io.stat(path) else return true
   if found.kind is not :file { return true }
 
   var input = io.reader(path)
   input.fill(1) == 0 or is_deck(edit input)
+}
+
+spec fn was_no_file(path: Path) -> Bool {
+  last io.stat(path) returned found and not (found is some(entry) and entry.kind is :file)
+}
+
+// When it was last read, it was empty or the old reader had read just those bytes as a deck.
+spec fn held_only_a_deck(path: Path) -> Bool {
+  last io.read(path, _) returned contents
+    and (contents.is_empty() or any OldReader.parse(text) returned _ { text.bytes == contents })
 }
 
 // The first line that isn't blank is the title. A file that's named by mistake can be huge and have

@@ -4,6 +4,10 @@ import cards
 from stet import Call
 
 
+def parse(deck):
+    cards.read_deck(deck)
+
+
 def walk(deck, callers):
     parsed = cards.read_deck(deck)
     return [[_call(parsed, group.model, set(signs)) for signs in group.signs] for group in callers]

@@ -9,6 +9,9 @@ pub data Callers { model: Text, signs: List<Signs> }
 pub data Call { numbers: List<Int>, questions: List<Text>, remedy: Text? }
 
 pub port OldReader {
+  // Fails unless the whole of the text can be read as a deck.
+  parse(deck: Str) readonly fails glue.LibraryError
+
   // Returns a call for each caller of each model, in order. It fails if the deck can't be read.
   walk(deck: Str, callers: [Callers]) readonly -> List<List<Call>> fails glue.LibraryError
 }

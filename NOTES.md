@@ -19,7 +19,7 @@ model has. With none, it has one way.
 6. Easy questions come first, and nobody does an awkward check if easier ones would have settled
    their own call.
 7. No deck is saved unless the old reader has walked every way of every fault to the right ending.
-8. A run never destroys a file that holds anything but a deck.
+8. A run never destroys a file that the old reader can't read as a deck, unless it's empty.
 9. A refused run leaves DECK as it was.
 10. No two endings of a deck sound the same.
 11. A caller hears each check in their own model's wording, or in its usual words if it gives none.
@@ -64,6 +64,8 @@ model has. With none, it has one way.
   either end.
 - A blank line of DECK has only spaces, tabs and carriage returns. A file of blank lines is neither
   empty nor a deck, and a tab or a byte-order mark beside the title makes it another line.
+- The old reader is given DECK as UTF-8, with its line ends as they are. A deck in another encoding
+  is kept, and a file with nothing but the title is a deck.
 - DECK is judged by what it leads to, so /dev/stdout is refused if it's been sent to a file that
   already holds something else.
 - A DECK that's TABLE is reported first, then one that isn't a deck, and then a mistake in the table.

@@ -707,6 +707,7 @@ type Gaps = List<Gap> where it.size <= 4
 fn is_plainly_a_deck(contents: [u8]) -> Bool {
   first =
     contents.split('\n').first_where(line => not line.trim_chars(ascii_set(" \t\r")).is_empty())
+  OldReader.parse(contents.utf8() else return false) catch _ { return false }
   first is some(line) and line.trim_chars(ascii_set(" \r")) == "HEARING AID HELP CARDS".bytes
 }
 
@@ -716,7 +717,8 @@ test "a file is replaced if it's empty or a deck, and only then" (
   rest: List<u8>,
 ) with scenarios {
   start = before.map(gap => gap.text).join("") + each(Heading.all).text
-  contents = concat([start, after.map(gap => gap.text).join(""), rest])
+  body = each("", "\nRemedy 1: Dry it.")
+  contents = concat([start, after.map(gap => gap.text).join(""), body, rest])
   with_tool(() => {
     write_file("file", contents)
     if contents.is_empty() or is_plainly_a_deck(contents) {
@@ -731,7 +733,7 @@ test "a file is replaced if it's empty or a deck, and only then" (
 
 test "a file that's put at DECK while the cards are being made is kept" with scenarios {
   with_tool(() => {
-    operation = each(1..=16)
+    operation = each(1..=40)
     (outcome, was_walked) = sim.pause_at_file_operation(
       operation,
       1m,
@@ -742,11 +744,40 @@ test "a file that's put at DECK while the cards are being made is kept" with sce
       },
     )
 
-    if operation == 16 { expect was_walked != false }  // So no earlier operation was left out.
+    if operation == 40 { expect was_walked != false }  // So no earlier operation was left out.
     if was_walked == false {
       expect outcome.exit_code == 2
       expect read_file("deck") == "My notes"
     }
+  })
+}
+
+test "a note that's added while the old reader is reading DECK is kept" with scenarios {
+  reading = each(1, 2)  // One comes before the cards are made, and one after.
+  noted = old_deck + "Ring back."
+  with_tool(() => {
+    // This looks for the first file operation that follows that reading.
+    for operation in 1..=60 {
+      write_file("deck", old_deck)
+      earlier = OldReader.parse.calls.size
+      (outcome, readings) = sim.pause_at_file_operation(
+        operation,
+        1m,
+        () => run_command("small deck"),
+        _ => {
+          write_file("deck", noted)
+          OldReader.parse.calls.size - earlier
+        },
+      )
+
+      if readings == reading {
+        expect outcome.exit_code == 2
+        expect read_file("deck") == noted
+        return
+      }
+    }
+
+    panic("the old reader reads DECK twice")
   })
 }
 

@@ -26,8 +26,9 @@ grep -q "the deck would overwrite the table" error.txt
 diff "$examples/faults.json" table.json
 
 # Another file is kept, even through a link, and even if it's one line that wouldn't fit in memory.
-python3 -c 'open("huge.img", "wb").truncate(1 << 36)'
-for kept in link.txt huge.img; do
+cp "$examples/deck.txt" huge.txt
+python3 -c 'for name in "huge.img", "huge.txt": open(name, "ab").truncate(1 << 36)'
+for kept in link.txt huge.img huge.txt; do
   status=0
   "$PROGRAM" "$examples/faults.json" "$kept" > report.txt 2> error.txt || status=$?
   [ "$status" -eq 2 ]
@@ -35,7 +36,7 @@ for kept in link.txt huge.img; do
   grep -q "\"$kept\" isn't a deck" error.txt
 done
 diff "$examples/faults.json" table.json
-rm huge.img
+rm huge.img huge.txt
 
 # A deck is replaced through a link, wherever its title falls among the pieces that are read.
 ln -s old.txt current.txt

@@ -352,6 +352,21 @@ test "an unknown check can't show sometimes" with scenarios {
   with_tool(() => expect_mistake(source, message))
 }
 
+test "a null list of models is refused, and doesn't mean every model" with scenarios {
+  source = """
+    \{"checks": [\{"name": "cuts out", "difficulty": 1, "question": "Does the sound cut out?"}],
+    "models": [
+      \{"name": "Breeze", "checks": ["cuts out"]},
+      \{"name": "Halo", "checks": ["cuts out"]}],
+    "faults": [
+      \{"name": "Damp tube", "signs": ["cuts out"],
+        "remedy": "Shake the water out of the tube.", "models": null},
+      \{"name": "Quiet", "signs": [], "remedy": "Turn it up."}]}
+    """
+
+  with_tool(() => expect_mistake(source, `"faults[0].models": is null`))
+}
+
 // A table with two checks and three faults, for these models.
 fn tune_table(models: Str) -> Text {
   """

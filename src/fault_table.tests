@@ -460,3 +460,36 @@ fn Plan.model(self, number: Size) -> Model {
 test "every model gets just what the table lists for it, word for word" (plan: Plan) {
   expect read(plan.source()) == List.filled_by(4, number => plan.model(number))
 }
+
+// Returns the path of each value inside this one, and this one's JSON with a null there.
+fn with_each_null(value: json.Node) -> List<(Text, Text)> {
+  parts: List<(Text, Text, json.Node)> = match value.value() {
+    :object(members) =>
+      members.map(member => (".{member.name}", json.quote(member.name) + ":", member.value))
+    :list(items) => {
+      all = items.list()
+      List.filled_by(all.size, at => ("[{at}]", "", all[at]))
+    }
+    else => []
+  }
+
+  (opening, closing) = if value.value() is :list(_) { ("[", "]") } else { ("\{", "}") }
+  var written = parts.map(((_, label, part)) => label + part.json()), spoiled = List<(Text, Text)>()
+  for at, (step, label, part) in parts {
+    for (rest, inner) in [("", "null")] + with_each_null(part) {
+      written[at] = label + inner
+      spoiled.push((step + rest, opening + written.join(",") + closing))
+    }
+
+    written[at] = label + part.json()
+  }
+
+  spoiled
+}
+
+test "a null is refused wherever it is, and its field is named" (plan: Plan) {
+  source = Plan { ..plan, faults: plan.faults.first_items(2) }.source()
+  for (path, spoiled) in with_each_null(json.parse(source).root()) {
+    expect read(spoiled) fails Mistake { message: "\"{path.trim_prefix(".")}\": is null" }
+  }
+}

@@ -35,10 +35,10 @@ model has. With none, it has one way.
   nothing else.
 - In choosing questions, each way of each fault counts once, even if another fault can show it too.
 - A `sometimes` list is refused for an unknown check, then for one that's also in `signs`, and then
-  for more than six different checks, whatever the models. Like `signs`, it can't be `null`.
+  for more than six different checks, whatever the models.
 - A `wording` is refused for an unknown check, then for one that the model doesn't have, and then
   for two questions that sound the same. A check that's named twice in it, or text that isn't one
-  line, is a mistake in the JSON, so it's reported before those. It can't be `null`.
+  line, is a mistake in the JSON, so it's reported before those.
 - A model's own question is compared only with the others that this model has. It may be the same as
   another model's, or as a usual question that this model lacks or has reworded.
 - Models share a card if its question is exactly the same text and so is all that follows it, even
@@ -56,8 +56,8 @@ model has. With none, it has one way.
 - "Is it 1.5?" and "Is it 1. 5?" are one question, and remedies are compared in the same way.
 - Remedies that sound the same are reported only if the table has no other mistake.
 - A model with one fault starts at its remedy, and a model with none starts at the specialist.
-- A table is refused if it has no models, an unknown field or name, or a fault with an empty
-  `models`.
+- A table is refused if it has no models, an unknown field or name, a `null` anywhere, or a fault
+  with an empty `models`.
 - It's refused if two names of one kind differ only in case, spacing or invisible characters, as
   "Halo 2" and "halo2" do. Punctuation counts in a name.
 - Names, questions and remedies are one line each, with something visible in it and no space at

@@ -30,6 +30,8 @@ data FaultRow {
   models: List<Text>?,
 }
 
+FaultRow is Json { null_is_none = false }
+
 const max_sometimes = 6  // Each doubles the number of a fault's ways.
 
 data Table { checks: List<CheckRow>, models: List<ModelRow>, faults: List<FaultRow> }

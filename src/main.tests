@@ -149,6 +149,52 @@ fn expect_mistake(source: Str, message: Str) {
   expect_refusal("table deck", 1, "table: {message}")
 }
 
+// A table with this second question, and these last two remedies.
+fn taps_table(question: Str, remedy: Str = "Fit a filter.", last: Str = "Turn it up.") -> Text {
+  """
+    \{"checks": [
+      \{"name": "a", "difficulty": 1, "question": "Is it 1.5 after 2, 3 or 4 taps?"},
+      \{"name": "b", "difficulty": 1, "question": "{question}"},
+      \{"name": "wax", "difficulty": 5, "question": "Open the filter cover. Is there wax inside?"}],
+    "models": [\{"name": "Pebble", "checks": ["a", "b", "wax"]}],
+    "faults": [
+      \{"name": "A", "signs": ["a"], "remedy": "Dry it."},
+      \{"name": "B", "signs": ["b"], "remedy": "Charge it."},
+      \{"name": "C", "signs": ["wax"], "remedy": "{remedy}"},
+      \{"name": "D", "signs": [], "remedy": "{last}"}]}
+    """
+}
+
+const programs = "Try programs 1,2 and 3. 5 minutes each will do."
+
+test "two differences that are each ignored are ignored together" with scenarios {
+  question = "Is it 1. 5 after 2 3 or 4 taps?"
+  remedy = "Try programs 1, 2 and 3; 5 minutes each will do."
+  with_tool(() => {
+    expect_mistake(taps_table(question), "the question \"{question}\" is listed twice")
+    expect_mistake(
+      taps_table("Does it whistle?", programs, remedy),
+      "the remedies \"{programs}\" and \"{remedy}\" sound the same",
+    )
+  })
+}
+
+test "one difference that's heard is enough, beside one that's ignored" with scenarios {
+  remedy = "Try programs 12 and 3; 5 minutes each will do."
+  expected = """
+    Pebble: 4 faults, 0 to a specialist
+    Fault  Path           Hardest  Ending
+    A      1 > 4                1  Dry it.
+    B      1 > 2 > 5            1  Charge it.
+    C      1 > 2 > 3 > 6        5  Try programs 1,2 and 3. 5 minutes each will do.
+    D      1 > 2 > 3 > 7        5  Try programs 12 and 3; 5 minutes each will do.
+
+    """
+
+  source = taps_table("Is it 15 after 2 3 or 4 taps?", programs, remedy)
+  with_tool(() => expect_report(source, expected))
+}
+
 test "a sign that shows sometimes changes nothing if it isn't asked" with scenarios {
   source = """
     \{"checks": [

@@ -114,16 +114,17 @@ test "every name, question and remedy has a character that's seen" (blanks: List
 
 const silent_marks = ".,;:?!'\"‘’“”".char_list()
 
-// One wording, to be generated with marks and blanks around its words. Only the middle gap has a
+// One wording, to be generated with marks and blanks around its words. The gaps in `places` have a
 // digit on each side.
-data Spelling { gaps: [Gap; 5], is_shouted: Bool }
+data Spelling { gaps: [Gap; 8], is_shouted: Bool }
+const places = [2, 3, 6]
 type Gap = List<Filler> where it.size <= 2
 type Filler = mark(MarkNumber) | space | unseen
 type MarkNumber = Int where 0 <= it < 12
 
 fn Spelling.text(self) -> Text {
   var text = ""
-  for at, word in ["", "Set", "0", "9", "now"] {
+  for at, word in ["", "Set", "0", "9", "5", "or", "2", "3"] {
     text.add(if @is_shouted { word.upper_ascii() } else { word })
     for filler in @gaps[at] {
       text.push_char(match filler {
@@ -141,9 +142,12 @@ fn lone_mark(gap: [Filler]) -> Int? {
   if gap is [:mark(number)] { number } else { none }
 }
 
-// A mark counts if it's alone between the digits, but blanks never make a difference by themselves.
 fn Spelling.sounds_like(self, other: Spelling) -> Bool {
-  (own, others) = (@gaps[2], other.gaps[2])
+  places.all(at => is_ignored(@gaps[at], other.gaps[at]))
+}
+
+// A mark counts if it's alone between the digits, but blanks never make a difference by themselves.
+fn is_ignored(own: [Filler], others: [Filler]) -> Bool {
   lone_mark(own) == lone_mark(others)
     or lone_mark(own.filter(filler => filler is :mark(_)))
       == lone_mark(others.filter(filler => filler is :mark(_)))
@@ -181,6 +185,30 @@ test "two spellings of a remedy are refused if they sound the same, and only the
   } else {
     expect read_with_both(remedies, first.text(), second.text()) succeeds
   }
+}
+
+// One of each kind of gap. The last mark is Greek, and is a semicolon only once it's normalized.
+const sample_gaps: List<Text> = ["", " ", ".", ". ", ",", "\u{ad},", ".,", ";", "\u{37e}", "-"]
+
+fn are_refused(first: Text, second: Text) -> Bool { find_alike([first, second]) is not none }
+
+test "two texts sound the same if each of their differences would alone, and only then" {
+  (first, second) = (each(sample_gaps), each(sample_gaps))
+  between = each("2", "2 or 3")
+  for own in sample_gaps {
+    for other in sample_gaps {
+      expect are_refused("1{first}{between}{own}4", "1{second}{between}{other}4")
+        == (are_refused("1{first}2", "1{second}2") and are_refused("3{own}4", "3{other}4"))
+    }
+  }
+}
+
+test "a text is compared with every earlier one, and the closest is named" {
+  expect find_alike(["1.5", "15", "1. 5"]) == ("15", "1. 5")
+
+  again = "1. 2 or 3, 4"
+  expect find_alike(["12 or 3,4", "1.2 or 3,4", again]) == ("1.2 or 3,4", again)
+  expect find_alike(["1,2 or 34", "1.2 or 34", "1;2 or 34", again]) == ("1.2 or 34", again)
 }
 
 test "remedies that sound the same are refused even on different models" {

@@ -53,7 +53,8 @@ model has. With none, it has one way.
 - A question isn't asked if the same thing would follow either answer.
 - Faults with exactly the same remedy share an ending. The remedy "Refer the caller to a
   specialist." is the specialist's ending.
-- "Is it 1.5?" and "Is it 1. 5?" are one question, and remedies are compared in the same way.
+- Two texts sound the same if every place where they differ would be ignored, were it their only
+  difference. No marks are ignored but README.md's twelve.
 - Remedies that sound the same are reported only if the table has no other mistake.
 - A model with one fault starts at its remedy, and a model with none starts at the specialist.
 - A table is refused if it has no models, an unknown field or name, a `null` anywhere, or a fault

@@ -290,6 +290,7 @@ fn Table.require_valid_wording(self, model: ModelRow, owner: Str) {
   }
 
   questions: List<Text> = @checks_of(model).map(row => row.question)
+  proof wording.order_is_ignored()
   prove none_sound_alike(questions) == @has_distinct_questions(model)
   if find_alike(questions) is some((_, again)) {
     fail Mistake { message: "the question \"{again}\" is listed twice for {owner}" }

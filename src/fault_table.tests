@@ -211,6 +211,12 @@ test "a text is compared with every earlier one, and the closest is named" {
   expect find_alike(["1,2 or 34", "1.2 or 34", "1;2 or 34", again]) == ("1.2 or 34", again)
 }
 
+test "a place counts however many come before it" {
+  digits = "7".repeat(each(98..=102))
+  expect are_refused("{digits}.5 or 23", "{digits}. 5 or 2, 3")
+  expect not are_refused("{digits}.5 or 23", "{digits}5 or 2, 3")
+}
+
 test "remedies that sound the same are refused even on different models" {
   source = sample.replace(`"New filter."`, `"New battery", "models": ["Halo"]`)
   expect read(source) fails Mistake {

@@ -9,14 +9,44 @@ pub fn as_heard(name: Str) -> Text {
   unicode.name_key(unicode.split_where(name, is_blank).join(""))
 }
 
-// Questions and remedies are compared without their marks as well.
+// Questions and remedies are compared without their marks as well, but each place between two
+// digits is judged by itself.
 pub spec fn sound_alike(first: Str, second: Str) -> Bool {
-  key_as_written(first) == key_as_written(second) or key_closed_up(first) == key_closed_up(second)
+  opaque
+
+  claim if first == second { result }
+
+  bare_words(first) == bare_words(second) and are_alike(places_in(first), places_in(second))
 }
 
 // They're exactly the same text, or a caller can hear the difference.
 pub spec fn same_or_distinct(first: Str, second: Str) -> Bool {
   first == second or not sound_alike(first, second)
+}
+
+fn bare_words(text: Str) -> Text {
+  as_heard(unicode.split_where(as_heard(text), is_mark).join(""))
+}
+
+// The two keys of what comes between one digit and the next.
+data Place { as_written: Text, closed_up: Text }
+
+fn Place.is_like(self, other: Place) -> Bool {
+  @as_written == other.as_written or @closed_up == other.closed_up
+}
+
+fn places_in(text: Str) -> List<Place> {
+  parts = unicode.split_where(text, char => char.is_digit())
+  if parts.size < 3 { return [] }
+
+  parts[1..parts.size - 1].map(part => {
+    in_digits = "0{part}0"
+    Place { as_written: key_as_written(in_digits), closed_up: key_closed_up(in_digits) }
+  })
+}
+
+fn are_alike(first: [Place], second: [Place]) -> Bool {
+  first.size == second.size and every at, place in first { place.is_like(second[at]) }
 }
 
 // "1. 5" has no mark directly between digits, so it sounds like "15".
@@ -56,33 +86,104 @@ pub fn find_alike(texts: [Text]) -> (Text, Text)? {
       and any later, text in texts { text == second and texts[..later].has(first) }
   }
 
-  var by_written = Map<Text, Size>(), by_closed_up = Map<Text, Size>()
+  places = texts.map(text => places_in(text))
+  var by_words = Map<Text, Index>()
   for at, text in texts {
-    invariant every key, earlier in by_written {
-      earlier < at and key == key_as_written(texts[earlier])
-    }
-
-    invariant every key, earlier in by_closed_up {
-      earlier < at and key == key_closed_up(texts[earlier])
-    }
-
-    invariant every done in texts[..at] {
-      by_written.has(key_as_written(done)) and by_closed_up.has(key_closed_up(done))
+    invariant every words: Text {
+      every route: List<Place> {
+        every earlier: Size {
+          (by_words.get(words) is some(index) and index.has(route, earlier))
+            == (earlier < at
+              and words == bare_words(texts[earlier])
+              and are_alike(places[earlier].first_items(index_depth), route))
+        }
+      }
     }
 
     invariant none_sound_alike(texts[..at])
 
-    (written, closed_up) = (key_as_written(text), key_closed_up(text))
-    if (by_written.get(written) else by_closed_up.get(closed_up)) is some(earlier) {
+    prove every earlier in 0..at {
+      sound_alike(texts[earlier], text)
+        == (bare_words(texts[earlier]) == bare_words(text)
+          and are_alike(places[earlier], places[at]))
+    }
+
+    prove every earlier in 0..at {
+      if are_alike(places[earlier], places[at]) {
+        are_alike(places[earlier].first_items(index_depth), places[at].first_items(index_depth))
+      }
+    }
+
+    route = places[at].first_items(index_depth)
+    edit index = by_words.get_or_insert(bare_words(text), Index {})
+    alike = index.find(route).filter(earlier => are_alike(places[earlier], places[at]))
+    prove every earlier: Size {
+      alike.has(earlier) == (earlier < at and sound_alike(texts[earlier], text))
+    }
+
+    if alike.min_by(earlier => distance(texts[earlier], text)) is some(earlier) {
       prove sound_alike(texts[earlier], texts[at])
       return (texts[earlier], text)
     }
 
-    by_written[written] = at
-    by_closed_up[closed_up] = at
+    index.add(route, at)
   }
 
   none
+}
+
+// A text may sound like several that differ from each other, and a message names the closest.
+fn distance(first: Str, second: Str) -> (Bool, Bool) {
+  (key_as_written(first) != key_as_written(second), key_closed_up(first) != key_closed_up(second))
+}
+
+// The positions of texts, filed by their first places, so that not every pair has to be compared.
+type Index { here: List<Size> = [], next: Map<Place, Index> = Map() }
+
+const index_depth = 100  // A text may have more places than the stack has room for.
+
+// The position was filed under places like these.
+spec fn Index.has(self, route: [Place], at: Size) -> Bool {
+  decreases route.size
+
+  place = route.first() else return @here.has(at)
+  any other, rest in @next { other.is_like(place) and rest.has(route[1..], at) }
+}
+
+fn Index.add(edit self, route: [Place], at: Size) {
+  claim every other: List<Place> {
+    every found: Size {
+      @has(other, found)
+        == ((old self).has(other, found) or (found == at and are_alike(route, other)))
+    }
+  }
+
+  place = route.first() else return @here.push(at)
+  @next.get_or_insert(place, Index {}).add(route[1..], at)
+}
+
+fn Index.find(self, route: [Place]) -> List<Size> {
+  claim every at: Size { result.has(at) == @has(route, at) }
+
+  place = route.first() else return @here
+  var found = List<Size>()
+  for other, rest in @next {
+    invariant every at: Size {
+      found.has(at) == any done, filed in @next {
+        not _rest.has(done) and done.is_like(place) and filed.has(route[1..], at)
+      }
+    }
+
+    if other.is_like(place) { found.append(rest.find(route[1..])) }
+  }
+
+  found
+}
+
+pub proof fn order_is_ignored() {
+  claim every first: Text {
+    every second: Text { sound_alike(first, second) == sound_alike(second, first) }
+  }
 }
 
 pub proof fn any_two_are_distinct(texts: [Text]) {

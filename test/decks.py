@@ -210,6 +210,14 @@ for name, signs_by_fault, check_count, model_count, levels in [
     large = make_table(signs_by_fault, check_count, model_count, levels, rng)
     judge(large, build(name, large))
 
+# Remedies that differ only in their marks between digits, and two with very many digits.
+large = make_table([rng.sample(range(100), 30) for _ in range(5000)], 100, 1, 1, rng)
+for number, fault in enumerate(large["faults"]):
+    fault["remedy"] = "Try 1, 2, 3, " + f"{number:013b}".replace("0", "7").replace("1", "7.") + "7."
+for fault, end in zip(large["faults"], ["1.5", "15"]):
+    fault["remedy"] = "7" * 200_000 + end
+judge(large, build("many remedies in the same words", large))
+
 # Each fault has its own list of models, and a few remedies are shared.
 mixed = make_table([rng.sample(range(12), rng.randrange(5)) for _ in range(60)], 12, 8, 3, rng)
 for fault in mixed["faults"]:

@@ -323,10 +323,9 @@ test "a wording names a check just once, however that's escaped" {
     message: `"models[1].wording.silent": appears twice`,
   }
 
-  // The name is quoted as it was written the second time.
   expect read(
     with_wording("Halo", `{"silent": "Quiet?", "\u0073ilent": "Hushed?"}`)
-  ) fails Mistake { message: `"models[1].wording.\x5cu0073ilent": appears twice` }
+  ) fails Mistake { message: `"models[1].wording.silent": appears twice` }
 }
 
 test "a model's own question is one visible line, like any other" {

@@ -654,6 +654,19 @@ test "a wording gives a check one line, once, that's unlike the model's others" 
   with_tool(() => expect_mistake(tune_table(tune_model("Halo", wording)), message))
 }
 
+test "a mistake in a wording names the check, though the table escapes it" with scenarios {
+  (written, name) = each((`\u00e9cho`, "écho"), (`a\"b`, `a"b`))
+  source = """
+    \{"checks": [\{"name": "{written}", "difficulty": 1, "question": "Does it echo?"}],
+    "models": [
+      \{"name": "Halo", "checks": ["{written}"], "wording": \{"{written}": "Is there an echo? "}}],
+    "faults": [\{"name": "Loose fit", "signs": ["{written}"], "remedy": "Put it back in."}]}
+    """
+
+  rule = "must be one line of visible text, with no space at either end"
+  with_tool(() => expect_mistake(source, "\"models[0].wording.{name}\": {rule}"))
+}
+
 test "a missing argument is a problem with the arguments" with scenarios {
   with_tool(() => expect run_command("faults").exit_code == 2)
 }

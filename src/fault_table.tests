@@ -328,6 +328,45 @@ test "a wording names a check just once, however that's escaped" {
   ) fails Mistake { message: `"models[1].wording.silent": appears twice` }
 }
 
+// A character of a name, and whether the table spells it with \u.
+data Letter { char: Char, is_escaped: Bool }
+
+fn Letter.written(self) -> Text {
+  code = Int(@char)
+  if not @is_escaped {
+    return json.quote("{@char}").trim_prefix(`"`).trim_suffix(`"`)
+  }
+
+  if code < 0x10000 { return "\\u{code.hex(4)}" }
+  "\\u{(0xd7c0 + code / 0x400).hex(4)}\\u{(0xdc00 + code % 0x400).hex(4)}"
+}
+
+table Flaw | value: Str       | reason: Str {
+  spaced   | `"Quiet? "`      | "must be one line of visible text, with no space at either end"
+  blank    | `null`           | "is null"
+  number   | `1`              | "must be a string"
+  nested   | `{"a": ["b"]}`   | "must be a string"
+  half     | `"Quiet\ud83d?"` | "has half of a surrogate pair"
+  repeated | `"Quiet?"`       | "appears twice"
+}
+
+test "every mistake in a wording has the whole name, however it's spelled" (letters: List<Letter>) {
+  tail = each("", `\",:.{}[]*`.repeat(20))
+  name = letters.map(letter => "{letter.char}").join("") + tail
+  key = `"` + letters.map(letter => letter.written()).join("") + json.quote(tail)[1..]
+  expect read(with_wording("Halo", "\{{key}: \"Quiet?\"}")) fails Mistake {
+    message: "model \"Halo\" names the unknown check \"{name}\"",
+  }
+
+  for flaw in Flaw.all {
+    earlier = json.quote(if flaw is :repeated { name } else { "{name}2" })
+    source = with_wording("Halo", "\{{earlier}: \"Hushed?\",{key}:{flaw.value}}")
+    for spelled in [source, "\u{feff}" + source.replace(`"wording": {`, `"w\u006frding": {`)] {
+      expect read(spelled) fails Mistake { message: "\"models[1].wording.{name}\": {flaw.reason}" }
+    }
+  }
+}
+
 test "a model's own question is one visible line, like any other" {
   text = each("", " a", "a\u{a0}", "a\nYes: go to 2", "a\u{2028}b", "\u{200b}")
   expect read(with_wording("Halo", json.object().put("silent", text).finish())) fails Mistake {

@@ -39,6 +39,8 @@ model has. With none, it has one way.
 - A `wording` is refused for an unknown check, then for one that the model doesn't have, and then
   for two questions that sound the same. A check that's named twice in it, or text that isn't one
   line, is a mistake in the JSON, so it's reported before those.
+- A mistake in a `wording` shows the check's whole name, with no JSON escapes. A table that isn't
+  JSON in UTF-8 at all is reported as that, with no name.
 - A model's own question is compared only with the others that this model has. It may be the same as
   another model's, or as a usual question that this model lacks or has reworded.
 - Models share a card if its question is exactly the same text and so is all that follows it, even

@@ -1,6 +1,7 @@
 // Reads a fault table, and works out each model's checks and faults.
 import json { Json }
 import unicode
+import ./json_path
 import ./models { Check, Fault, Model, Signs, referral }
 import ./rules { questions_are_distinct, remedies_are_distinct, words_of }
 import ./wording { as_heard, find_alike, is_blank, none_sound_alike, same_or_distinct, sound_alike }
@@ -145,7 +146,10 @@ pub fn read(source: [u8]) -> List<Model> {
     if means(source, rows) and rows.is_valid() { succeeds }
   }
 
-  rows = json.decode_strict<Table>(source) catch e { fail Mistake { message: json_message(e) } }
+  rows = json.decode_strict<Table>(source) catch e {
+    fail Mistake { message: json_message(source, e) }
+  }
+
   prove every same: Table {
     if means(source, same) { same == rows }
   }
@@ -166,9 +170,21 @@ pub fn read(source: [u8]) -> List<Model> {
   models
 }
 
-// The library's usual message has a * in place of a Map's key, which would hide the check's name.
-fn json_message(problem: json.Error) -> Text {
-  if problem.logged_path().contains(".wording.*") { problem.public_message() } else { "{problem}" }
+// The library's message has a * in place of a Map's key, which would hide a reworded check's name.
+fn json_message(source: [u8], problem: json.Error) -> Text {
+  if problem.cause is not :not_json
+      and problem.offset is some(offset)
+      and json_path.steps_to(source, offset) is [
+        :member(some("models")),
+        :item(number),
+        :member(some("wording")),
+        :member(some(check)),
+        ..,
+      ] {
+    "\"models[{number}].wording.{check}\": {problem.reason}"
+  } else {
+    "{problem}"
+  }
 }
 
 fn Table.model(self, row: ModelRow) -> Model {

@@ -1,11 +1,12 @@
 // These tests run the real main on a simulated machine, with the real Python reader.
 import file_details
+import glue
 import server/scenarios {
   CommandResult, check_all_or_nothing, check_concurrent, main_host, read_file, read_file_bytes,
   run_command, write_file,
 }
 import sim
-import ./old_reader { Call, OldReader }
+import ./old_reader { Call, Callers, OldReader }
 
 const example_table: [u8] = embed "../examples/faults.json"
 const example_deck: [u8] = embed "../examples/deck.txt"
@@ -875,6 +876,35 @@ test "a deck with a wrong call isn't saved, and the fault is named" with scenari
       3,
       `no deck was saved, because the old reader went wrong for "Flat" on "Écho"`,
     )
+  })
+}
+
+// It accepts any deck and walks the small table, until its process dies, which makes a call panic.
+type DyingReader { fatal_call: Int }
+
+fn DyingReader.die_if_due(self) {
+  calls = OldReader.parse.calls.size + OldReader.walk.calls.size
+  if calls == @fatal_call { panic("the process was killed") }
+}
+
+DyingReader is OldReader {
+  fn parse(self, _deck: Str) fails glue.LibraryError { @die_if_due() }
+
+  fn walk(self, _deck: Str, _callers: [Callers]) -> List<List<Call>> fails glue.LibraryError {
+    @die_if_due()
+    [[]]
+  }
+}
+
+test "whichever call the old reader dies in, the run says that no deck was saved"
+    with scenarios, OldReader = DyingReader { fatal_call: each(1..=4) } {
+  sim.allow_panics(1)
+  with_tool(() => {
+    if OldReader.fatal_call == 4 {
+      expect run_command("small deck").exit_code == 0  // So no call was left out.
+    } else {
+      expect_refusal("small deck", 3, "no deck was saved, because the old reader's process ended")
+    }
   })
 }
 

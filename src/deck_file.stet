@@ -1,5 +1,7 @@
 // Tells an old deck, which may be replaced, from someone's other files.
+import glue
 import io
+import tasks
 import ./old_reader { OldReader }
 
 const title = "HEARING AID HELP CARDS"
@@ -24,7 +26,8 @@ pub fn is_replaceable(path: Path) -> Bool {
     contents = io.read(path)
     if contents.is_empty() or contents == parsed { return true }
 
-    OldReader.parse(contents.utf8() else return false) catch _ { return false }
+    text = contents.utf8() else return false
+    tasks.isolated(() => OldReader.parse(text)) catch glue.LibraryError(_) { return false }
     parsed = contents
   }
 }

@@ -2,6 +2,7 @@
 import cli
 import io
 import system
+import tasks
 import ./deck
 import ./deck_file
 import ./fault_table
@@ -63,7 +64,9 @@ type Failure = bad_table(Text) | bad_file(Text) | bad_deck(Text)
 fn run(options: Options) {
   models = read_table(options)
   cards = printing.deck_text(deck.for_models(models))
-  calls = rehearsal.walk_every_fault(cards, models) catch e { fail Failure.bad_deck(e.message()) }
+  calls = rehearsal.walk_every_fault(cards, models) catch rehearsal.Problem(e) {
+    fail Failure.bad_deck(e.message())
+  }
 
   // Making the cards can take a while, and another file may have been put there since.
   require_replaceable(options)
@@ -86,7 +89,7 @@ fn read_table(options: Options) -> List<Model> {
 }
 
 fn require_replaceable(options: Options) {
-  is_replaceable = deck_file.is_replaceable(options.deck.path()) catch e {
+  is_replaceable = deck_file.is_replaceable(options.deck.path()) catch io.Error(e) {
     fail Failure.bad_file("{e}")
   }
 
@@ -105,9 +108,11 @@ fn main() -> u8 {
   options = cli.read<Options>("helpcards") catch e { return cli.report(e) }
   run(options) catch failure {
     return match failure {
-      :bad_table(message) => report_error(1, message)
-      :bad_file(message) => report_error(2, message)
-      :bad_deck(message) => report_error(3, "no deck was saved, because {message}")
+      Failure(:bad_table(message)) => report_error(1, message)
+      Failure(:bad_file(message)) => report_error(2, message)
+      Failure(:bad_deck(message)) => report_error(3, "no deck was saved, because {message}")
+      tasks.StopReport(_) =>
+        report_error(3, "no deck was saved, because the old reader stopped partway")
     }
   }
 

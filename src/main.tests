@@ -903,7 +903,7 @@ test "whichever call the old reader dies in, the run says that no deck was saved
     if OldReader.fatal_call == 4 {
       expect run_command("small deck").exit_code == 0  // So no call was left out.
     } else {
-      expect_refusal("small deck", 3, "no deck was saved, because the old reader's process ended")
+      expect_refusal("small deck", 3, "no deck was saved, because the old reader stopped partway")
     }
   })
 }

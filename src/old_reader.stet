@@ -8,6 +8,7 @@ pub data Callers { model: Text, signs: List<Signs> }
 // `numbers` has each card that was visited, and then the ending. No remedy means a specialist.
 pub data Call { numbers: List<Int>, questions: List<Text>, remedy: Text? }
 
+// A call panics if the reader's process dies, so make each one in `tasks.isolated`.
 pub port OldReader {
   // Fails unless the whole of the text can be read as a deck.
   parse(deck: Str) readonly fails glue.LibraryError

@@ -1,6 +1,8 @@
 // Walks every way of every fault through a printed deck with the old reader, and checks each call.
 // Every jump is taken by some way, so this catches a deck that was misprinted, or that the reader
 // misreads.
+import glue
+import tasks
 import ./models { Case, Check, Ending, Model, Signs, answers_to, are_cases_of }
 import ./old_reader { Call, Callers, OldReader }
 import ./rules {
@@ -31,7 +33,8 @@ pub fn walk_every_fault(deck: Str, models: [Model]) -> List<List<Call>> {
   }
 
   judges = models.map(model => Judge.new(model))
-  calls = OldReader.walk(deck, judges.map(judge => judge.callers())) catch e {
+  callers = judges.map(judge => judge.callers())
+  calls = tasks.isolated(() => OldReader.walk(deck, callers)) catch glue.LibraryError(e) {
     fail Problem.unreadable(e.message)
   }
 

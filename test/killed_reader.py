@@ -55,7 +55,7 @@ def kill_in_first_call():
 
     _, errors = run.communicate()
     assert (run.returncode, Path("report.txt").read_text()) == (3, ""), (run.returncode, errors)
-    assert errors.endswith("\nhelpcards: no deck was saved, because the old reader's process ended\n"), errors
+    assert errors.endswith("\nhelpcards: no deck was saved, because the old reader stopped partway\n"), errors
 
 
 os.mkfifo("table.json")

@@ -1,9 +1,7 @@
 # Notes
 
 ## Open questions about the spec
-- **May a model's `wording` make two of its questions sound the same?** The ticket doesn't list that
-  as a mistake, but its callers could then hear one question twice. So rule 1 wins, and the table is
-  refused. As with two usual questions, that's so even if no path would have asked both.
+None.
 
 ## Rules that must always hold
 On a model, a *way* of a fault is one choice of answers to those of its `sometimes` checks that the
@@ -41,6 +39,8 @@ model has. With none, it has one way.
   line, is a mistake in the JSON, so it's reported before those.
 - A mistake in a `wording` shows the check's whole name, with no JSON escapes. A table that isn't
   JSON in UTF-8 at all is reported as that, with no name.
+- A `wording` that makes two of one model's questions sound the same is refused, even if no path
+  would have asked both.
 - A model's own question is compared only with the others that this model has. It may be the same as
   another model's, or as a usual question that this model lacks or has reworded.
 - Models share a card if its question is exactly the same text and so is all that follows it, even
@@ -51,6 +51,8 @@ model has. With none, it has one way.
 - A caller whose fault isn't listed takes a listed fault's path. The cards stop once one ending is
   left, and don't confirm it.
 - Real tables have a few hundred faults at most, and the speed that README.md gives is enough.
+- The largest table with `sometimes` has 80 checks and 300 faults of six such checks each, and has
+  to take under ten seconds. That's for one model, with questions about as long as the example's.
 - Among equally easy and equally good questions, the one that's first in the table is asked.
 - A question isn't asked if the same thing would follow either answer.
 - Faults with exactly the same remedy share an ending. The remedy "Refer the caller to a

@@ -87,3 +87,7 @@ The four above are still open.
    exits with 101, which README.md doesn't list. So does a run under `ulimit -f 500`, even on the
    example, and that one blames "too many open files". DECK is left as it was. No table was found
    that causes it, so it isn't counted as a bug. Should it be exit 3, with one line?
+
+## Since then
+The owner has decided all seven. The bug and numbers 1, 6 and 7 are fixed, and the others are rules
+in NOTES.md.

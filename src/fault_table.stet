@@ -417,10 +417,4 @@ proof fn questions_stay_distinct(rows: Table, models: [Model]) {
 proof fn remedies_stay_distinct(rows: Table, models: [Model]) {
   require rows.has_distinct_remedies() and rows.lists(models)
   claim remedies_are_distinct(models)
-
-  prove every model in models {
-    every fault in model.faults {
-      any row in rows.faults { row.remedy == fault.remedy }
-    }
-  }
 }

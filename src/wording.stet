@@ -24,6 +24,7 @@ pub spec fn same_or_distinct(first: Str, second: Str) -> Bool {
   first == second or not sound_alike(first, second)
 }
 
+// What's left of a text without any of its marks.
 fn bare_words(text: Str) -> Text {
   as_heard(unicode.split_where(as_heard(text), is_mark).join(""))
 }
@@ -89,6 +90,7 @@ pub fn find_alike(texts: [Text]) -> (Text, Text)? {
   places = texts.map(text => places_in(text))
   var by_words = Map<Text, Index>()
   for at, text in texts {
+    // Each earlier text is filed under its words and its first places, and nothing else is.
     invariant every words: Text {
       every route: List<Place> {
         every earlier: Size {
@@ -100,6 +102,7 @@ pub fn find_alike(texts: [Text]) -> (Text, Text)? {
       }
     }
 
+    // A pair would have ended the loop.
     invariant none_sound_alike(texts[..at])
 
     prove every earlier in 0..at {
@@ -122,7 +125,6 @@ pub fn find_alike(texts: [Text]) -> (Text, Text)? {
     }
 
     if alike.min_by(earlier => distance(texts[earlier], text)) is some(earlier) {
-      prove sound_alike(texts[earlier], texts[at])
       return (texts[earlier], text)
     }
 

@@ -25,52 +25,48 @@ model has. With none, it has one way.
     gets the same ending, as they would without it.
 
 ## Other rules
-- A way that two faults can show goes to a specialist, even if they have the same remedy. To give
-  the remedy, list them as one fault. A fault never looks like itself.
+These are the rules that neither SPEC.md nor README.md gives.
+
+### Choosing questions
 - Easy wins over short. A caller may answer several easy questions to be spared one awkward check,
   and an easy question that spares nobody anything may stay.
-- A fault always shows its `signs`, may show any combination of its `sometimes` checks, and shows
-  nothing else.
-- In choosing questions, each way of each fault counts once, even if another fault can show it too.
+- Among equally easy and equally good questions, the one that's first in the table is asked. A way
+  that several faults can show counts once for each of them.
+- The cards stop once one ending is left, and don't confirm it. So a model with one fault starts at
+  its remedy.
+- A card that models share may stand for a different check on each. The report gives each model its
+  own check's name and difficulty.
+
+### Mistakes in a table
+- A table is refused if it has no models, an unknown field or name, or a fault with an empty
+  `models`.
+- It's refused if two names of one kind differ only in case, spacing or invisible characters, as
+  "Halo 2" and "halo2" do. Punctuation counts in a name.
+- Names, questions and remedies are one line each, with something visible in it and no space at
+  either end.
+- A model's own question is compared with all the others that this model has, even if no path would
+  ask both. It isn't compared with a usual question that this model has reworded.
+- A mistake in a `wording` shows the check's whole name, with no JSON escapes. A table that isn't
+  JSON in UTF-8 at all is reported as that, with no name.
+
+### Which problem is reported
+- A DECK that's TABLE is reported first, then one that isn't a deck, and then a mistake in the table.
+  Remedies that sound the same are reported only if the table has no other mistake.
 - A `sometimes` list is refused for an unknown check, then for one that's also in `signs`, and then
   for more than six different checks, whatever the models.
 - A `wording` is refused for an unknown check, then for one that the model doesn't have, and then
   for two questions that sound the same. A check that's named twice in it, or text that isn't one
   line, is a mistake in the JSON, so it's reported before those.
-- A mistake in a `wording` shows the check's whole name, with no JSON escapes. A table that isn't
-  JSON in UTF-8 at all is reported as that, with no name.
-- A `wording` that makes two of one model's questions sound the same is refused, even if no path
-  would have asked both.
-- A model's own question is compared only with the others that this model has. It may be the same as
-  another model's, or as a usual question that this model lacks or has reworded.
-- Models share a card if its question is exactly the same text and so is all that follows it, even
-  if it stands for different checks on them. The report gives each model its own check's name and
-  difficulty.
-- The report has a row for each path that a fault's ways take, with the yes first where two part.
-  "can't be told from" names the first other fault that can show any of that row's ways.
-- A caller whose fault isn't listed takes a listed fault's path. The cards stop once one ending is
-  left, and don't confirm it.
-- Real tables have a few hundred faults at most, and the speed that README.md gives is enough.
-- The largest table with `sometimes` has 80 checks and 300 faults of six such checks each, and has
-  to take under ten seconds. That's for one model, with questions about as long as the example's.
-- Among equally easy and equally good questions, the one that's first in the table is asked.
-- A question isn't asked if the same thing would follow either answer.
-- Faults with exactly the same remedy share an ending. The remedy "Refer the caller to a
-  specialist." is the specialist's ending.
-- Two texts sound the same if every place where they differ would be ignored, were it their only
-  difference. No marks are ignored but README.md's twelve.
-- Remedies that sound the same are reported only if the table has no other mistake.
-- A model with one fault starts at its remedy, and a model with none starts at the specialist.
-- A table is refused if it has no models, an unknown field or name, a `null` anywhere, or a fault
-  with an empty `models`.
-- It's refused if two names of one kind differ only in case, spacing or invisible characters, as
-  "Halo 2" and "halo2" do. Punctuation counts in a name.
-- Names, questions and remedies are one line each, with something visible in it and no space at
-  either end.
-- A blank line of DECK has only spaces, tabs and carriage returns. A file of blank lines is neither
-  empty nor a deck, and a tab or a byte-order mark beside the title makes it another line.
+
+### The file at DECK
+- A blank line has only spaces, tabs and carriage returns. A file of blank lines is neither empty nor
+  a deck, and a tab or a byte-order mark beside the title makes it another line.
 - The old reader is given DECK as UTF-8, with its line ends as they are. A deck in another encoding
   is kept, and a file with nothing but the title is a deck.
 - DECK is judged by what it leads to, so /dev/stdout is refused if it's been sent to a file that
   already holds something else.
-- A DECK that's TABLE is reported first, then one that isn't a deck, and then a mistake in the table.
+
+### Speed
+- Real tables have a few hundred faults at most, so the speed that README.md gives is enough. Its
+  table of 80 checks and 300 faults is the largest with `sometimes`, and has to take under ten
+  seconds.

@@ -33,6 +33,28 @@ fn expect_refusal(arguments: Str, exit_code: u8, message: Str) {
   expect read_file("deck") == old_deck
 }
 
+fn expect_report(source: Str, stdout: Str) {
+  write_file("table", source)
+  expect run_command("table deck") == CommandResult { stdout }
+}
+
+fn expect_mistake(source: Str, message: Str) {
+  write_file("table", source)
+  expect_refusal("table deck", 1, "table: {message}")
+}
+
+// The file is refused as DECK, and is left just as it was.
+fn expect_kept(table_name: Str, name: Str) {
+  before = read_file_bytes(name)
+  expect_refusal("{table_name} {name}", 2, "\"{name}\" isn't a deck, so it wasn't replaced")
+  expect read_file_bytes(name) == before
+}
+
+fn expect_replaced(name: Str) {
+  expect run_command("small {name}").exit_code == 0
+  expect read_file(name) == small_deck
+}
+
 test "the example gives its deck and its report" with scenarios {
   with_tool(() => {
     expect run_command("faults deck") == CommandResult { stdout: example_report.utf8_lossy() }
@@ -42,46 +64,43 @@ test "the example gives its deck and its report" with scenarios {
 
 test "a model with no faults starts at the specialist" with scenarios {
   with_tool(() => {
-    expect run_command("small deck")
-      == CommandResult { stdout: "Écho: 0 faults, 0 to a specialist\n" }
+    expect_report(small_table, "Écho: 0 faults, 0 to a specialist\n")
     expect read_file("deck") == small_deck
   })
 }
 
 test "a fault that needs no question has no hardest check" with scenarios {
-  with_tool(() => {
-    write_file("one", one_fault)
-    expect run_command("one deck").stdout == """
-      Écho: 1 fault, 0 to a specialist
-      Fault  Path  Hardest  Ending
-      Flat   1           -  Charge it.
+  expected = """
+    Écho: 1 fault, 0 to a specialist
+    Fault  Path  Hardest  Ending
+    Flat   1           -  Charge it.
 
-      """
-  })
+    """
+
+  with_tool(() => expect_report(one_fault, expected))
 }
 
 test "nobody does a check just to choose between two referrals" with scenarios {
+  source = """
+    \{"checks": [\{"name": "wax", "question": "Open the cover. Any wax?", "difficulty": 5}],
+    "models": [\{"name": "Pebble", "checks": ["wax"]}],
+    "faults": [
+      \{"name": "Clogged", "signs": ["wax"], "remedy": "Refer the caller to a specialist."},
+      \{"name": "Muted", "signs": [], "remedy": "Unmute it."},
+      \{"name": "Flat", "signs": [], "remedy": "Charge it."}]}
+    """
+
+  expected = """
+    Pebble: 3 faults, 3 to a specialist
+    Fault    Path  Hardest  Ending
+    Clogged  1           -  Refer the caller to a specialist.
+    Muted    1           -  Specialist: can't be told from "Flat"
+    Flat     1           -  Specialist: can't be told from "Muted"
+
+    """
+
   with_tool(() => {
-    write_file(
-      "referrals",
-      """
-        \{"checks": [\{"name": "wax", "question": "Open the cover. Any wax?", "difficulty": 5}],
-        "models": [\{"name": "Pebble", "checks": ["wax"]}],
-        "faults": [
-          \{"name": "Clogged", "signs": ["wax"], "remedy": "Refer the caller to a specialist."},
-          \{"name": "Muted", "signs": [], "remedy": "Unmute it."},
-          \{"name": "Flat", "signs": [], "remedy": "Charge it."}]}
-        """,
-    )
-
-    expect run_command("referrals deck").stdout == """
-      Pebble: 3 faults, 3 to a specialist
-      Fault    Path  Hardest  Ending
-      Clogged  1           -  Refer the caller to a specialist.
-      Muted    1           -  Specialist: can't be told from "Flat"
-      Flat     1           -  Specialist: can't be told from "Muted"
-
-      """
+    expect_report(source, expected)
     expect read_file("deck")
       == "HEARING AID HELP CARDS\n\nStart at 1 for Pebble\n\nSpecialist 1: Refer the caller to a specialist.\n"
   })
@@ -93,61 +112,40 @@ test "nobody does a check just to choose between two spellings" with scenarios {
     ("Refer the caller to a specialist.", "Refer the caller to a specialist"),
   )
 
-  with_tool(() => {
-    write_file(
-      "spellings",
-      """
-        \{"checks": [\{"name": "wax", "question": "Open the cover. Any wax?", "difficulty": 5}],
-        "models": [\{"name": "Halo", "checks": ["wax"]}],
-        "faults": [
-          \{"name": "Blocked", "signs": ["wax"], "remedy": "{blocked}"},
-          \{"name": "Weak", "signs": [], "remedy": "{weak}"}]}
-        """,
-    )
+  source = """
+    \{"checks": [\{"name": "wax", "question": "Open the cover. Any wax?", "difficulty": 5}],
+    "models": [\{"name": "Halo", "checks": ["wax"]}],
+    "faults": [
+      \{"name": "Blocked", "signs": ["wax"], "remedy": "{blocked}"},
+      \{"name": "Weak", "signs": [], "remedy": "{weak}"}]}
+    """
 
-    expect_refusal(
-      "spellings deck",
-      1,
-      "spellings: the remedies \"{blocked}\" and \"{weak}\" sound the same",
-    )
-  })
+  message = "the remedies \"{blocked}\" and \"{weak}\" sound the same"
+  with_tool(() => expect_mistake(source, message))
 }
 
 test "a mark between digits tells questions and remedies apart" with scenarios {
-  with_tool(() => {
-    write_file(
-      "numbers",
-      """
-        \{"checks": [
-          \{"name": "low", "difficulty": 1, "question": "Is it 1.5?"},
-          \{"name": "high", "difficulty": 1, "question": "Is it 15?"}],
-        "models": [\{"name": "Halo", "checks": ["low", "high"]}],
-        "faults": [
-          \{"name": "Low", "signs": ["low"], "remedy": "Set it to 2.5."},
-          \{"name": "High", "signs": ["high"], "remedy": "Set it to 25."},
-          \{"name": "Also high", "signs": ["high", "low"], "remedy": "Set it to 25."}]}
-        """,
-    )
+  source = """
+    \{"checks": [
+      \{"name": "low", "difficulty": 1, "question": "Is it 1.5?"},
+      \{"name": "high", "difficulty": 1, "question": "Is it 15?"}],
+    "models": [\{"name": "Halo", "checks": ["low", "high"]}],
+    "faults": [
+      \{"name": "Low", "signs": ["low"], "remedy": "Set it to 2.5."},
+      \{"name": "High", "signs": ["high"], "remedy": "Set it to 25."},
+      \{"name": "Also high", "signs": ["high", "low"], "remedy": "Set it to 25."}]}
+    """
 
-    expect run_command("numbers deck").stdout == """
-      Halo: 3 faults, 0 to a specialist
-      Fault      Path   Hardest  Ending
-      Low        1 > 3        1  Set it to 2.5.
-      High       1 > 2        1  Set it to 25.
-      Also high  1 > 2        1  Set it to 25.
+  expected = """
+    Halo: 3 faults, 0 to a specialist
+    Fault      Path   Hardest  Ending
+    Low        1 > 3        1  Set it to 2.5.
+    High       1 > 2        1  Set it to 25.
+    Also high  1 > 2        1  Set it to 25.
 
-      """
-  })
-}
+    """
 
-fn expect_report(source: Str, stdout: Str) {
-  write_file("table", source)
-  expect run_command("table deck") == CommandResult { stdout }
-}
-
-fn expect_mistake(source: Str, message: Str) {
-  write_file("table", source)
-  expect_refusal("table deck", 1, "table: {message}")
+  with_tool(() => expect_report(source, expected))
 }
 
 // A table with this second question, and these last two remedies.
@@ -323,16 +321,19 @@ test "a fault counts as referred if its every way is, for whatever reason" with 
   with_tool(() => expect_report(source, expected))
 }
 
+const seven_checks = """
+  \{"name": "silent", "difficulty": 1, "question": "Is it silent?"},
+  \{"name": "whistles", "difficulty": 1, "question": "Does it whistle?"},
+  \{"name": "cuts out", "difficulty": 1, "question": "Does the sound come and go?"},
+  \{"name": "no tune", "difficulty": 2, "question": "Is the start-up tune missing?"},
+  \{"name": "press", "difficulty": 2, "question": "Does pressing it stop a whistle?"},
+  \{"name": "drops", "difficulty": 3, "question": "Are there drops in the tube?"},
+  \{"name": "wax", "difficulty": 5, "question": "Open the filter cover. Is there wax?"}
+  """
+
 test "six signs may show sometimes, and a repeat isn't a seventh" with scenarios {
   source = """
-    \{"checks": [
-      \{"name": "silent", "difficulty": 1, "question": "Is it silent?"},
-      \{"name": "whistles", "difficulty": 1, "question": "Does it whistle?"},
-      \{"name": "cuts out", "difficulty": 1, "question": "Does the sound come and go?"},
-      \{"name": "no tune", "difficulty": 2, "question": "Is the start-up tune missing?"},
-      \{"name": "press", "difficulty": 2, "question": "Does pressing it stop a whistle?"},
-      \{"name": "drops", "difficulty": 3, "question": "Are there drops in the tube?"},
-      \{"name": "wax", "difficulty": 5, "question": "Open the filter cover. Is there wax?"}],
+    \{"checks": [{seven_checks}],
     "models": [
       \{"name": "Pebble",
         "checks": ["silent", "whistles", "cuts out", "no tune", "press", "drops", "wax"]}],
@@ -367,14 +368,7 @@ test "a sign can't show both always and sometimes" with scenarios {
 
 test "seven signs can't show sometimes, even if the model has just one of them" with scenarios {
   source = """
-    \{"checks": [
-      \{"name": "silent", "difficulty": 1, "question": "Is it silent?"},
-      \{"name": "whistles", "difficulty": 1, "question": "Does it whistle?"},
-      \{"name": "cuts out", "difficulty": 1, "question": "Does the sound come and go?"},
-      \{"name": "no tune", "difficulty": 2, "question": "Is the start-up tune missing?"},
-      \{"name": "press", "difficulty": 2, "question": "Does pressing it stop a whistle?"},
-      \{"name": "drops", "difficulty": 3, "question": "Are there drops in the tube?"},
-      \{"name": "wax", "difficulty": 5, "question": "Open the filter cover. Is there wax?"}],
+    \{"checks": [{seven_checks}],
     "models": [\{"name": "Halo", "checks": ["silent"]}],
     "faults": [
       \{"name": "Damp", "signs": [],
@@ -674,8 +668,7 @@ test "a missing argument is a problem with the arguments" with scenarios {
 
 test "a table or a file that's wrong is reported, and the old deck is kept" with scenarios {
   with_tool(() => {
-    write_file("empty", `{"checks": [], "models": [], "faults": []}`)
-    expect_refusal("empty deck", 1, "empty: there are no models")
+    expect_mistake(`{"checks": [], "models": [], "faults": []}`, "there are no models")
     expect_refusal("x deck", 2, `"x": no such file or folder`)
     expect_refusal("faults x/deck", 2, `"x/deck": no such file or folder`)
     expect_refusal("deck ./deck", 2, "the deck would overwrite the table")
@@ -683,10 +676,7 @@ test "a table or a file that's wrong is reported, and the old deck is kept" with
 }
 
 test "a second table isn't replaced by the first one's deck" with scenarios {
-  with_tool(() => {
-    expect_refusal("faults small", 2, `"small" isn't a deck, so it wasn't replaced`)
-    expect read_file("small") == small_table
-  })
+  with_tool(() => expect_kept("faults", "small"))
 }
 
 const checklist = """
@@ -712,9 +702,8 @@ test "notes are kept, even under a deck's title or at its end" with scenarios {
 
   with_tool(() => {
     write_file("notes", contents)
-    expect_refusal("small notes", 2, `"notes" isn't a deck, so it wasn't replaced`)
-    expect_refusal("deck notes", 2, `"notes" isn't a deck, so it wasn't replaced`)
-    expect read_file("notes") == contents
+    expect_kept("small", "notes")
+    expect_kept("deck", "notes")
   })
 }
 
@@ -722,25 +711,23 @@ test "an old checklist is replaced, even with Windows line ends or a new remedy"
   (before, after) = each(("\n", "\n"), ("\n", "\r\n"), ("the top", "the lower"))
   with_tool(() => {
     write_file("checklist", checklist.replace(before, after))
-    expect run_command("small checklist").exit_code == 0
-    expect read_file("checklist") == small_deck
+    expect_replaced("checklist")
   })
 }
 
 test "an empty file is replaced, but not one of blank lines" with scenarios {
   with_tool(() => {
     write_file("empty", "")
-    expect run_command("small empty").exit_code == 0
-    expect read_file("empty") == small_deck
+    expect_replaced("empty")
 
     write_file("blank", " \n")
-    expect_refusal("small blank", 2, `"blank" isn't a deck, so it wasn't replaced`)
+    expect_kept("small", "blank")
   })
 }
 
 test "swapped arguments are reported before the mistake in the table" with scenarios {
   with_tool(() => {
-    expect_refusal("deck small", 2, `"small" isn't a deck, so it wasn't replaced`)
+    expect_kept("deck", "small")
     expect_refusal("small small", 2, "the deck would overwrite the table")
     expect_refusal("x small", 2, `"x": no such file or folder`)
   })
@@ -778,7 +765,7 @@ table Heading | text: Str {
 
 type Gaps = List<Gap> where it.size <= 4
 
-// From the ticket's words, with the whole file in hand.
+// README.md's test of a deck, with the whole file in hand.
 fn is_plainly_a_deck(contents: [u8]) -> Bool {
   first =
     contents.split('\n').first_where(line => not line.trim_chars(ascii_set(" \t\r")).is_empty())
@@ -797,11 +784,9 @@ test "a file is replaced if it's empty or a deck, and only then" (
   with_tool(() => {
     write_file("file", contents)
     if contents.is_empty() or is_plainly_a_deck(contents) {
-      expect run_command("small file").exit_code == 0
-      expect read_file("file") == small_deck
+      expect_replaced("file")
     } else {
-      expect_refusal("small file", 2, `"file" isn't a deck, so it wasn't replaced`)
-      expect read_file_bytes("file") == contents
+      expect_kept("small", "file")
     }
   })
 }

@@ -84,7 +84,7 @@ pub fn every_caller(device: Model) -> List<Signs> {
   })
 }
 
-// The positions of the faults whose callers could give these answers, from the ticket's words.
+// The positions of the faults whose callers could give these answers, by README.md's words.
 pub fn faults_showing(device: Model, shown: Signs) -> List<Size> {
   List.filled_by(device.faults.size, at => Size(at)).filter(at => device.checks.all(check => {
     fault = device.faults[at]

@@ -2,7 +2,7 @@
 import file_details
 import sim
 import server/scenarios { main_host, read_file, run_command, write_file }
-import ../main { expect_kept, expect_refusal, expect_replaced, old_deck, with_tool }
+import ../main { expect_kept, expect_refusal, expect_replaced, old_deck, small_table, with_tool }
 import ../old_reader { OldReader }
 
 const checklist = """
@@ -69,6 +69,16 @@ test "an old checklist is replaced, even with Windows line ends or a new remedy"
   with_tool(() => {
     write_file("checklist", checklist.replace(before, after))
     expect_replaced("checklist")
+  })
+}
+
+test "a deck with a tab before its title is kept, though the old reader reads it" with scenarios {
+  tabbed = "\t{checklist}"
+  expect OldReader.parse(tabbed) succeeds
+  with_tool(() => {
+    write_file("tabbed", tabbed)
+    expect_kept("small", "tabbed")
+    expect read_file("small") == small_table
   })
 }
 

@@ -45,3 +45,41 @@ test "nobody does a check just to choose between two referrals" with scenarios {
       == "HEARING AID HELP CARDS\n\nStart at 1 for Pebble\n\nSpecialist 1: Refer the caller to a specialist.\n"
   })
 }
+
+test "each model has a section, and may start at a remedy that another's cards reach"
+    with scenarios {
+  source = """
+    \{"checks": [
+      \{"name": "wax", "difficulty": 5, "question": "Open the filter cover. Is there wax?"},
+      \{"name": "silent", "difficulty": 1, "question": "Is it silent?"},
+      \{"name": "cuts out", "difficulty": 1, "question": "Does the sound come and go?"}],
+    "models": [
+      \{"name": "Pebble", "checks": ["wax", "silent", "cuts out"]},
+      \{"name": "Halo", "checks": ["silent"]},
+      \{"name": "Bud", "checks": []}],
+    "faults": [
+      \{"name": "Blocked filter", "signs": ["wax", "silent", "cuts out"],
+        "remedy": "Fit a new filter.", "models": ["Pebble"]},
+      \{"name": "Flat battery", "signs": ["silent"],
+        "remedy": "Fit a new battery.", "models": ["Pebble", "Halo"]},
+      \{"name": "Weak battery", "signs": ["cuts out"],
+        "remedy": "Fit a new battery.", "models": ["Pebble"]}]}
+    """
+
+  expected = """
+    Pebble: 3 faults, 0 to a specialist
+    Fault           Path       Hardest  Ending
+    Blocked filter  1 > 2 > 5        1  Fit a new filter.
+    Flat battery    1 > 2 > 3        1  Fit a new battery.
+    Weak battery    1 > 3            1  Fit a new battery.
+
+    Halo: 1 fault, 0 to a specialist
+    Fault         Path  Hardest  Ending
+    Flat battery  3           -  Fit a new battery.
+
+    Bud: 0 faults, 0 to a specialist
+
+    """
+
+  with_tool(() => expect_report(source, expected))
+}

@@ -139,6 +139,36 @@ test "a fault counts as referred if its every way is, for whatever reason" with 
   with_tool(() => expect_report(source, expected))
 }
 
+test "with more than 12 ways, a fault whose ways all take one path has one row" with scenarios {
+  source = """
+    \{"checks": [
+      \{"name": "crackles", "difficulty": 1, "question": "Does it crackle?"},
+      \{"name": "whistles", "difficulty": 1, "question": "Does it whistle?"},
+      \{"name": "cuts out", "difficulty": 1, "question": "Does the sound come and go?"},
+      \{"name": "silent", "difficulty": 1, "question": "Is it silent?"}],
+    "models": [\{"name": "Breeze", "checks": ["crackles", "whistles", "cuts out", "silent"]}],
+    "faults": [
+      \{"name": "Flat battery", "signs": ["silent"],
+        "sometimes": ["crackles", "whistles", "cuts out"], "remedy": "Fit a new battery."},
+      \{"name": "Loose fit", "signs": ["whistles"],
+        "sometimes": ["crackles", "cuts out"], "remedy": "Put it back in."},
+      \{"name": "Damp", "signs": ["cuts out"], "sometimes": ["crackles"], "remedy": "Dry it."},
+      \{"name": "Quiet", "signs": [], "remedy": "Turn it up."}]}
+    """
+
+  expected = """
+    Breeze: 4 faults, 0 to a specialist
+    Fault         Path           Hardest  Ending
+    Flat battery  1 > 4                1  Fit a new battery.
+    Loose fit     1 > 2 > 5            1  Put it back in.
+    Damp          1 > 2 > 3 > 6        1  Dry it.
+    Quiet         1 > 2 > 3 > 7        1  Turn it up.
+
+    """
+
+  with_tool(() => expect_report(source, expected))
+}
+
 test "six signs may show sometimes, and a repeat isn't a seventh" with scenarios {
   source = """
     \{"checks": [{seven_checks}],

@@ -173,13 +173,14 @@ test "a reworded check keeps its name, its difficulty and its place for ties" wi
 }
 
 test "one card may stand for an easy check on one model and a hard one on another" with scenarios {
+  (question, name) = each(("Any wax?", "Halo"), ("Can you see any wax?", "Pebble"))
   source = """
     \{"checks": [
-      \{"name": "look", "difficulty": 1, "question": "Any wax?"},
+      \{"name": "look", "difficulty": 1, "question": "{question}"},
       \{"name": "open", "difficulty": 5, "question": "Open the cover. Any wax?"}],
     "models": [
       \{"name": "Breeze", "checks": ["look"]},
-      \{"name": "Halo", "checks": ["open"], "wording": \{"open": "Any wax?"}}],
+      \{"name": "{name}", "checks": ["open"], "wording": \{"open": "{question}"}}],
     "faults": [
       \{"name": "Blocked", "signs": ["look", "open"], "remedy": "Clean it."},
       \{"name": "Quiet", "signs": [], "remedy": "Turn it up."}]}
@@ -191,7 +192,7 @@ test "one card may stand for an easy check on one model and a hard one on anothe
     Blocked  1 > 2        1  Clean it.
     Quiet    1 > 3        1  Turn it up.
 
-    Halo: 2 faults, 0 to a specialist
+    {name}: 2 faults, 0 to a specialist
     Fault    Path   Hardest  Ending
     Blocked  1 > 2        5  Clean it.
     Quiet    1 > 3        5  Turn it up.
@@ -238,6 +239,7 @@ test "a wording gives a check one line, once, that's unlike the model's others" 
       `"models[0].wording.no tune": appears twice`,
     ),
     (`{"no tune": "Is it silent"}`, `the question "Is it silent" is listed twice for model "Halo"`),
+    (`{"no tune": "is it SILENT"}`, `the question "is it SILENT" is listed twice for model "Halo"`),
   )
 
   with_tool(() => expect_mistake(tune_table(tune_model("Halo", wording)), message))

@@ -4,7 +4,7 @@ import ./rules {
   can_show, never_sounds_repeated, questions_are_distinct, remedies_are_distinct, words_of,
 }
 import ./tree { Tree }
-import ./wording { sound_alike }
+import ./sounds { sound_alike }
 
 pub type Jump = card(Size) | end(Ending)
 

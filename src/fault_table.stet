@@ -4,7 +4,7 @@ import unicode
 import ./json_path
 import ./models { Check, Fault, Model, Signs, referral }
 import ./rules { questions_are_distinct, remedies_are_distinct, words_of }
-import ./wording { as_heard, find_alike, is_blank, none_sound_alike, same_or_distinct, sound_alike }
+import ./sounds { as_heard, find_alike, is_blank, none_sound_alike, same_or_distinct, sound_alike }
 
 // A deck has one item on each line, and the old reader trims its lines.
 type Line = Text where is_line(it), "must be one line of visible text, with no space at either end"
@@ -88,9 +88,9 @@ spec fn Table.is_valid(self) -> Bool {
   check_names = @checks.map(row => row.name)
   model_names = @models.map(row => row.name)
   @models.size > 0
-    and sound_different(check_names)
-    and sound_different(model_names)
-    and sound_different(@faults.map(row => row.name))
+    and names_are_distinct(check_names)
+    and names_are_distinct(model_names)
+    and names_are_distinct(@faults.map(row => row.name))
     and none_sound_alike(@checks.map(row => row.question))
     and @has_distinct_remedies()
     and (every model in @models { are_among(model.checks, check_names) })
@@ -130,7 +130,7 @@ spec fn Table.has_distinct_remedies(self) -> Bool {
   }
 }
 
-spec fn sound_different(names: [Text]) -> Bool { names.all_distinct(name => as_heard(name)) }
+spec fn names_are_distinct(names: [Text]) -> Bool { names.all_distinct(name => as_heard(name)) }
 
 spec fn are_among(names: [Text], known: [Text]) -> Bool {
   every name in names { known.has(name) }
@@ -188,7 +188,7 @@ fn json_message(source: [u8], problem: json.Error) -> Text {
 }
 
 fn Table.model(self, row: ModelRow) -> Model {
-  proved require sound_different(@checks.map(check => check.name)) and @has_valid_wording(row)
+  proved require names_are_distinct(@checks.map(check => check.name)) and @has_valid_wording(row)
   claim @lists_model(row, result)
 
   checks = @checks_of(row)
@@ -306,7 +306,7 @@ fn Table.require_valid_wording(self, model: ModelRow, owner: Str) {
   }
 
   questions: List<Text> = @checks_of(model).map(row => row.question)
-  proof wording.order_is_ignored()
+  proof sounds.order_is_ignored()
   prove none_sound_alike(questions) == @has_distinct_questions(model)
   if find_alike(questions) is some((_, again)) {
     fail Mistake { message: "the question \"{again}\" is listed twice for {owner}" }
@@ -344,14 +344,14 @@ fn Table.require_distinct_remedies(self) {
     fail Mistake { message: "the remedies \"{first}\" and \"{second}\" sound the same" }
   }
 
-  proof wording.any_two_are_distinct(remedies.keys())
+  proof sounds.any_two_are_distinct(remedies.keys())
   prove remedies.keys().has(referral)
   prove every fault in @faults { remedies.keys().has(fault.remedy) }
 }
 
 // Fails if two names sound alike.
 fn distinct_names(kind: Str, names: [Text]) -> Set<Text> {
-  claim succeeds == sound_different(names)
+  claim succeeds == names_are_distinct(names)
   claim if succeeds {
     every name: Text { result.has(name) == names.has(name) }
   }

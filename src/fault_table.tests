@@ -187,36 +187,6 @@ test "two spellings of a remedy are refused if they sound the same, and only the
   }
 }
 
-// One of each kind of gap. The last mark is Greek, and is a semicolon only once it's normalized.
-const sample_gaps: List<Text> = ["", " ", ".", ". ", ",", "\u{ad},", ".,", ";", "\u{37e}", "-"]
-
-fn are_refused(first: Text, second: Text) -> Bool { find_alike([first, second]) is not none }
-
-test "two texts sound the same if each of their differences would alone, and only then" {
-  (first, second) = (each(sample_gaps), each(sample_gaps))
-  between = each("2", "2 or 3")
-  for own in sample_gaps {
-    for other in sample_gaps {
-      expect are_refused("1{first}{between}{own}4", "1{second}{between}{other}4")
-        == (are_refused("1{first}2", "1{second}2") and are_refused("3{own}4", "3{other}4"))
-    }
-  }
-}
-
-test "a text is compared with every earlier one, and the closest is named" {
-  expect find_alike(["1.5", "15", "1. 5"]) == ("15", "1. 5")
-
-  again = "1. 2 or 3, 4"
-  expect find_alike(["12 or 3,4", "1.2 or 3,4", again]) == ("1.2 or 3,4", again)
-  expect find_alike(["1,2 or 34", "1.2 or 34", "1;2 or 34", again]) == ("1.2 or 34", again)
-}
-
-test "a place counts however many come before it" {
-  digits = "7".repeat(each(98..=102))
-  expect are_refused("{digits}.5 or 23", "{digits}. 5 or 2, 3")
-  expect not are_refused("{digits}.5 or 23", "{digits}5 or 2, 3")
-}
-
 test "remedies that sound the same are refused even on different models" {
   source = sample.replace(`"New filter."`, `"New battery", "models": ["Halo"]`)
   expect read(source) fails Mistake {
@@ -448,22 +418,22 @@ data Plan {
   faults: List<PlannedFault>,
 }
 
-data PlannedFault { shows: [Bool; 4], may_show: [Bool; 4], affects: [Bool; 4], remedy: Wording }
+data PlannedFault { shows: [Bool; 4], may_show: [Bool; 4], affects: [Bool; 4], remedy: Phrase }
 
 fn PlannedFault.sometimes(self) -> List<Int> { positions(@may_show).filter(at => not @shows[at]) }
 
 // Any tidying of the text would change one of these.
-table Wording | words: Str {
-  plain       | "Dry it."
-  spaced      | "Dry  it out."
-  lower       | "dry them"
-  quoted      | "Say \"Écho\" \\ e\u{301}\u{a0}№\u{2003}1."
+table Phrase | words: Str {
+  plain      | "Dry it."
+  spaced     | "Dry  it out."
+  lower      | "dry them"
+  quoted     | "Say \"Écho\" \\ e\u{301}\u{a0}№\u{2003}1."
 }
 
-fn question_at(at: Int) -> Line { "{Wording.all[at].words} {at}?" }
-fn model_at(at: Int) -> Line { "{Wording.all[at].words} {at}" }
+fn question_at(at: Int) -> Line { "{Phrase.all[at].words} {at}?" }
+fn model_at(at: Int) -> Line { "{Phrase.all[at].words} {at}" }
 
-fn own_question(model: Int, check: Int) -> Line { "{Wording.all[model].words} Own {check}?" }
+fn own_question(model: Int, check: Int) -> Line { "{Phrase.all[model].words} Own {check}?" }
 
 fn Plan.question(self, model: Int, check: Int) -> Line {
   if @rewords[model][check] { own_question(model, check) } else { question_at(check) }

@@ -1,6 +1,6 @@
 // The words in which the claims state NOTES.md's rules. None of the program's code uses them.
 import ./models { Check, Ending, Fault, Model, Signs }
-import ./wording { same_or_distinct, sound_alike }
+import ./sounds { same_or_distinct, sound_alike }
 
 // None of these checks can tell the two callers apart.
 pub spec fn answer_alike(checks: [Check], first: Signs, second: Signs) -> Bool {

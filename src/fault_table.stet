@@ -349,7 +349,7 @@ fn Table.require_distinct_remedies(self) {
   prove every fault in @faults { remedies.keys().has(fault.remedy) }
 }
 
-// Fails if two names sound alike.
+// Fails if two names differ only in case, spacing or invisible characters.
 fn distinct_names(kind: Str, names: [Text]) -> Set<Text> {
   claim succeeds == names_are_distinct(names)
   claim if succeeds {

@@ -7,9 +7,10 @@ import unicode
 // Pasted text often has characters that aren't seen, such as a soft hyphen or a zero-width space.
 pub fn is_blank(char: Char) -> Bool { char.is_space() or unicode.is_default_ignorable(char) }
 
-// Names that differ only in case, spacing or invisible characters sound alike.
-pub fn as_heard(name: Str) -> Text {
-  unicode.name_key(unicode.split_where(name, is_blank).join(""))
+// Drops a text's blanks, and evens out its case and how its characters were typed. Its marks stay.
+// Names are compared by this alone, and not by `sound_alike`.
+pub fn as_heard(text: Str) -> Text {
+  unicode.name_key(unicode.split_where(text, is_blank).join(""))
 }
 
 // Questions and remedies are compared without their marks as well, but each place between two
@@ -27,12 +28,14 @@ pub spec fn same_or_distinct(first: Str, second: Str) -> Bool {
   first == second or not sound_alike(first, second)
 }
 
-// What's left of a text without any of its marks.
+// What's left of a text without any of its marks. The inner `as_heard` turns a Greek question mark
+// into the semicolon that it stands for. The outer one joins a letter to an accent, if a mark had
+// come between them.
 fn bare_words(text: Str) -> Text {
   as_heard(unicode.split_where(as_heard(text), is_mark).join(""))
 }
 
-// The two keys of what comes between one digit and the next.
+// What comes between one digit and the next, by its two keys. Sharing either makes two alike.
 data Place { as_written: Text, closed_up: Text }
 
 fn Place.is_like(self, other: Place) -> Bool {
@@ -44,6 +47,8 @@ fn places_in(text: Str) -> List<Place> {
   if parts.size < 3 { return [] }
 
   parts[1..parts.size - 1].map(part => {
+    // Splitting dropped the digits, but a mark counts only between two. Any digit will do, since
+    // `bare_words` compares the real ones.
     in_digits = "0{part}0"
     Place { as_written: key_as_written(in_digits), closed_up: key_closed_up(in_digits) }
   })
@@ -56,8 +61,9 @@ fn are_alike(first: [Place], second: [Place]) -> Bool {
 // "1. 5" has no mark directly between digits, so it sounds like "15".
 fn key_as_written(text: Str) -> Text { as_heard(without_marks(text)) }
 
-// It also sounds like "1.5", since a blank alone never makes a new wording. No one key can say
-// both, as "1.5" and "15" differ.
+// It also sounds like "1.5", since a blank alone never makes a new text. No one key can say both,
+// as "1.5" and "15" differ. The inner `as_heard` drops the blanks before the marks are judged, and
+// the outer one joins letters to accents, as in `bare_words`.
 fn key_closed_up(text: Str) -> Text { as_heard(without_marks(as_heard(text))) }
 
 // A mark that has a digit directly on each side is kept.

@@ -58,8 +58,16 @@ pub fn find_alike(texts: [Text]) -> (Text, Text)? {
 }
 
 // A text may sound like several that differ from each other, and a message names the closest.
-fn distance(first: Str, second: Str) -> (Bool, Bool) {
-  (key_as_written(first) != key_as_written(second), key_closed_up(first) != key_closed_up(second))
+// Returns 0 for the closest kind of pair, and 3 for one that's alike only place by place.
+fn distance(first: Str, second: Str) -> Int {
+  differs_as_written = key_as_written(first) != key_as_written(second)
+  differs_closed_up = key_closed_up(first) != key_closed_up(second)
+  match (differs_as_written, differs_closed_up) {
+    (false, false) => 0
+    (false, true) => 1
+    (true, false) => 2
+    (true, true) => 3
+  }
 }
 
 // The positions of texts, filed by their first places, so that not every pair has to be compared.

@@ -10,6 +10,42 @@ const sample = """
     \{"name": "Battery", "signs": ["silent"], "remedy": "New battery.", "models": ["Pebble"]}]}
   """
 
+type Edit =
+  | text(before: Text, after: Text)            // changes a name, question or remedy everywhere
+  | field(row: Text, name: Text, value: Text)  // adds a field, in JSON, to the row of this name
+  | raw(before: Text, after: Text)             // changes the JSON itself
+
+// Returns the sample with these edits, made in order. Each has to find what it changes.
+fn edited(edits: [Edit]) -> Text {
+  var source = copy sample
+  for change in edits {
+    (found, put) = match change {
+      :text(before, after) => (json.quote(before), json.quote(after))
+      :field(row, name, value) =>
+        ("\"name\": \"{row}\"", "\"name\": \"{row}\", \"{name}\": {value}")
+      :raw(before, after) => (copy before, copy after)
+    }
+
+    expect source.contains(found)
+    source = source.replace(found, put)
+  }
+
+  source
+}
+
+// Each kind of text that has to be one line, with an example and where that first appears.
+table LineField | text: Str     | path: Str {
+  check         | "silent"      | "checks[1].name"
+  question      | "Any wax?"    | "checks[0].question"
+  model         | "Halo"        | "models[1].name"
+  fault         | "Battery"     | "faults[1].name"
+  remedy        | "New filter." | "faults[0].remedy"
+}
+
+fn LineField.message(self) -> Text {
+  "\"{@path}\": must be one line of visible text, with no space at either end"
+}
+
 test "each model gets its own checks and faults, in the table's order" {
   wax = Check { question: "Any wax?", difficulty: 5 }
   silent = Check { question: "Silent?", difficulty: 1 }
@@ -25,48 +61,63 @@ test "each model gets its own checks and faults, in the table's order" {
   ]
 }
 
-fn mistake_after(before: Str, after: Str) -> Text {
-  _ = read(sample.replace(before, after)) catch e { return e.message }
-  "no mistake"
-}
-
 test "nothing is listed twice, even in another case or spacing" {
-  expect mistake_after("Silent?", "any  WAX?") == `the question "any  WAX?" is listed twice`
-  expect mistake_after(`"name": "silent"`, `"name": "wax"`) == `the check "wax" is listed twice`
-  expect mistake_after("Halo", "pebble") == `the model "pebble" is listed twice`
-  expect mistake_after("Battery", "Filter") == `the fault "Filter" is listed twice`
+  expect read(edited([:text("Silent?", "any  WAX?")])) fails Mistake {
+    message: `the question "any  WAX?" is listed twice`,
+  }
+
+  expect read(edited([:raw(`"name": "silent"`, `"name": "wax"`)])) fails Mistake {
+    message: `the check "wax" is listed twice`,
+  }
+
+  expect read(edited([:text("Halo", "pebble")])) fails Mistake {
+    message: `the model "pebble" is listed twice`,
+  }
+
+  expect read(edited([:text("Battery", "Filter")])) fails Mistake {
+    message: `the fault "Filter" is listed twice`,
+  }
 }
 
 test "a question can't be repeated by adding or dropping a space" {
   again = each("Any wax ?", "Anywax?", "Any\u{a0}wax?")
-  expect mistake_after("Silent?", again) == "the question \"{again}\" is listed twice"
+  expect read(edited([:text("Silent?", again)])) fails Mistake {
+    message: "the question \"{again}\" is listed twice",
+  }
 }
 
 test "a question can't be repeated by adding a character that isn't seen" {
   again = each("Any wax?\u{200b}", "\u{feff}Any wax?", "Any w\u{ad}ax?")
-  expect mistake_after("Silent?", again) == "the question \"{again}\" is listed twice"
+  expect read(edited([:text("Silent?", again)])) fails Mistake {
+    message: "the question \"{again}\" is listed twice",
+  }
 }
 
 test "a question can't be repeated with a curly apostrophe" {
   again = "Is it true that it won’t start?"
-  source = sample.replace("Any wax?", "Is it true that it won't start?").replace("Silent?", again)
+  source = edited([:text("Any wax?", "Is it true that it won't start?"), :text("Silent?", again)])
   expect read(source) fails Mistake { message: "the question \"{again}\" is listed twice" }
 }
 
 test "a mark counts only if it's directly between two digits from 0 to 9" {
-  questions = ("Any wax?", "Silent?")
-  expect read_with_both(questions, "Is it 1.5?", each("Is it 15?", "Is it 1,5?")) succeeds
-  expect read_with_both(questions, "15", each("1. 5", "1..5", ".15", "15.")) fails Mistake { .. }
-  expect read_with_both(questions, "Is it ١.٥?", "Is it ١٥?") fails Mistake { .. }
+  for (first, second) in [("Is it 1.5?", "Is it 15?"), ("Is it 1.5?", "Is it 1,5?")] {
+    expect read(edited([:text("Any wax?", first), :text("Silent?", second)])) succeeds
+  }
+
+  for (first, second) in [("15", each("1. 5", "1..5", ".15", "15.")), ("Is it ١.٥?", "Is it ١٥?")] {
+    expect read(edited([:text("Any wax?", first), :text("Silent?", second)])) fails Mistake { .. }
+  }
 }
 
 test "a blank beside a mark that counts doesn't make a new question" {
   again = each("Is it 1. 5?", "Is it 1\u{200b}.5?", "Is it 1.\u{ad}5")
-  expect read_with_both(("Any wax?", "Silent?"), "Is it 1.5?", again) fails Mistake { .. }
+  source = edited([:text("Any wax?", "Is it 1.5?"), :text("Silent?", again)])
+  expect read(source) fails Mistake { .. }
 }
 
 test "a question or a remedy that would be printed as a blank is refused" {
-  expect mistake_after(each("Any wax?", "New filter."), "\u{200b}").contains("must be one line")
+  field = each(LineField.question, :remedy)
+  expect read(edited([:text(field.text, "\u{200b}")])) fails Mistake { message: field.message() }
 }
 
 // Any of the characters that Unicode says leave no mark. The range is drawn first, so that the
@@ -89,10 +140,6 @@ table Renamed | first: Str | second: Str {
   fault       | "Filter"   | "Battery"
 }
 
-fn read_with(before: Str, after: Text) -> List<Model> {
-  read(sample.replace(json.encode(before), json.encode(after)))
-}
-
 test "only a character that's seen makes a new name or question" (
   renamed: Renamed,
   blanks: List<(u8, Blank)>,
@@ -100,16 +147,17 @@ test "only a character that's seen makes a new name or question" (
   var chars = renamed.first.char_list()
   for (at, blank) in blanks { chars.insert(Int(at) % (chars.size + 1), blank.char()) }
   again = chars.map(char => "{char}").join("")
-  expect read_with(renamed.second, again) fails Mistake { .. }
+  expect read(edited([:text(renamed.second, again)])) fails Mistake { .. }
 
   if is_line(again) {
-    expect read_with(renamed.second, again + each("2", "+", "é", "耳")) succeeds
+    expect read(edited([:text(renamed.second, again + each("2", "+", "é", "耳"))])) succeeds
   }
 }
 
 test "every name, question and remedy has a character that's seen" (blanks: List<Blank>) {
   field = each("silent", "Silent?", "Halo", "Battery", "New filter.")
-  expect read_with(field, blanks.map(blank => "{blank.char()}").join("")) fails Mistake { .. }
+  unseen = blanks.map(blank => "{blank.char()}").join("")
+  expect read(edited([:text(field, unseen)])) fails Mistake { .. }
 }
 
 const silent_marks = ".,;:?!'\"‘’“”".char_list()
@@ -153,22 +201,17 @@ fn is_ignored(own: [Filler], others: [Filler]) -> Bool {
       == lone_mark(others.filter(filler => filler is :mark(_)))
 }
 
-fn read_with_both(fields: (Str, Str), first: Text, second: Text) -> List<Model> {
-  source = sample.replace(json.encode(fields.0), json.encode(first))
-  read(source.replace(json.encode(fields.1), json.encode(second)))
-}
-
 test "two spellings of a question are refused if they sound the same, and only then" (
   first: Spelling,
   second: Spelling,
 ) {
-  questions = ("Any wax?", "Silent?")
+  source = edited([:text("Any wax?", first.text()), :text("Silent?", second.text())])
   if first.sounds_like(second) {
-    expect read_with_both(questions, first.text(), second.text()) fails Mistake {
+    expect read(source) fails Mistake {
       message: "the question \"{second.text()}\" is listed twice",
     }
   } else {
-    expect read_with_both(questions, first.text(), second.text()) succeeds
+    expect read(source) succeeds
   }
 }
 
@@ -176,32 +219,36 @@ test "two spellings of a remedy are refused if they sound the same, and only the
   first: Spelling,
   second: Spelling,
 ) {
-  remedies = ("New filter.", "New battery.")
-  expect read_with_both(remedies, first.text(), first.text()) succeeds
+  same = edited([:text("New filter.", first.text()), :text("New battery.", first.text())])
+  expect read(same) succeeds
+
+  source = edited([:text("New filter.", first.text()), :text("New battery.", second.text())])
   if first.sounds_like(second) and first.text() != second.text() {
-    expect read_with_both(remedies, first.text(), second.text()) fails Mistake {
+    expect read(source) fails Mistake {
       message: "the remedies \"{first.text()}\" and \"{second.text()}\" sound the same",
     }
   } else {
-    expect read_with_both(remedies, first.text(), second.text()) succeeds
+    expect read(source) succeeds
   }
 }
 
 test "remedies that sound the same are refused even on different models" {
-  source = sample.replace(`"New filter."`, `"New battery", "models": ["Halo"]`)
+  source = edited([:text("New filter.", "New battery"), :field("Filter", "models", `["Halo"]`)])
   expect read(source) fails Mistake {
     message: `the remedies "New battery" and "New battery." sound the same`,
   }
 }
 
 test "the referral is a remedy of every table" {
-  expect mistake_after("New filter.", "Refer the caller to a specialist")
-    == `the remedies "Refer the caller to a specialist." and "Refer the caller to a specialist" sound the same`
-  expect read_with("New filter.", "Refer the caller to a specialist.") succeeds
+  expect read(edited([:text("New filter.", "Refer the caller to a specialist")])) fails Mistake {
+    message: `the remedies "Refer the caller to a specialist." and "Refer the caller to a specialist" sound the same`,
+  }
+
+  expect read(edited([:text("New filter.", "Refer the caller to a specialist.")])) succeeds
 }
 
 test "any other mistake is reported before remedies that sound the same" {
-  source = sample.replace("New filter.", "New battery").replace(`["Pebble"]`, `["Peble"]`)
+  source = edited([:text("New filter.", "New battery"), :raw(`["Pebble"]`, `["Peble"]`)])
   expect read(source) fails Mistake { message: `fault "Battery" names the unknown model "Peble"` }
 }
 
@@ -211,91 +258,95 @@ test "just twelve marks are ignored in a question, and none in a name" {
     if code is not 0x21..=0x7e | 0xae..=0xbf | 0x2010..=0x2027 { continue }
     char = Char.of(u32(code)) else panic("none of these is a surrogate")
     if silent_marks.has(char) {
-      expect read_with("Silent?", "Any{char} wax?") fails Mistake { .. }
+      expect read(edited([:text("Silent?", "Any{char} wax?")])) fails Mistake { .. }
     } else {
-      expect read_with("Silent?", "Any{char} wax?") succeeds
+      expect read(edited([:text("Silent?", "Any{char} wax?")])) succeeds
     }
 
-    expect read_with(renamed.second, "{renamed.first}{char}") succeeds
+    expect read(edited([:text(renamed.second, "{renamed.first}{char}")])) succeeds
   }
 }
 
 test "case is ignored in any alphabet, and so is how an accent was typed" {
   again = each("écho", "E\u{301}cho")
-  expect read(sample.replace("Filter", "Écho").replace("Battery", again)) fails Mistake {
+  expect read(edited([:text("Filter", "Écho"), :text("Battery", again)])) fails Mistake {
     message: "the fault \"{again}\" is listed twice",
   }
 }
 
 test "a misspelled name is refused" {
-  expect mistake_after(`"wax"]`, `"wux"]`) == `model "Pebble" names the unknown check "wux"`
-  expect mistake_after(`["wax"`, `["wux"`) == `fault "Filter" names the unknown check "wux"`
-  expect mistake_after(`["Pebble"]`, `["Peble"]`)
-    == `fault "Battery" names the unknown model "Peble"`
-  expect mistake_after(`"models": ["P`, `"model": ["P`)
-    == `"faults[1]": line 9: model isn't allowed here. Did you mean models?`
-}
+  expect read(edited([:raw(`"wax"]`, `"wux"]`)])) fails Mistake {
+    message: `model "Pebble" names the unknown check "wux"`,
+  }
 
-fn with_sometimes(list: Str) -> Text {
-  sample.replace(`"signs": ["silent"]`, `"signs": ["silent"], "sometimes": ` + list)
+  expect read(edited([:raw(`["wax"`, `["wux"`)])) fails Mistake {
+    message: `fault "Filter" names the unknown check "wux"`,
+  }
+
+  expect read(edited([:raw(`["Pebble"]`, `["Peble"]`)])) fails Mistake {
+    message: `fault "Battery" names the unknown model "Peble"`,
+  }
+
+  expect read(edited([:raw(`"models": ["P`, `"model": ["P`)])) fails Mistake {
+    message: `"faults[1]": line 9: model isn't allowed here. Did you mean models?`,
+  }
 }
 
 test "an empty list of signs that show sometimes changes nothing, and nor does a repeat" {
-  expect read(with_sometimes("[]")) == read(sample)
-  expect read(with_sometimes(json.encode(List.filled(7, "wax")))) == read(with_sometimes(`["wax"]`))
+  expect read(edited([:field("Battery", "sometimes", "[]")])) == read(sample)
+
+  once = edited([:field("Battery", "sometimes", `["wax"]`)])
+  repeated = edited([:field("Battery", "sometimes", json.encode(List.filled(7, "wax")))])
+  expect read(repeated) == read(once)
 }
 
 test "a sign that shows sometimes is a known check that doesn't always show" {
-  expect read(with_sometimes(`["silent", "wux"]`)) fails Mistake {
+  expect read(edited([:field("Battery", "sometimes", `["silent", "wux"]`)])) fails Mistake {
     message: `fault "Battery" names the unknown check "wux"`,
   }
 
-  expect read(with_sometimes(`["wax", "silent"]`)) fails Mistake {
+  expect read(edited([:field("Battery", "sometimes", `["wax", "silent"]`)])) fails Mistake {
     message: `fault "Battery" shows the check "silent" both always and sometimes`,
   }
 
-  expect read(with_sometimes(each(`"wax"`, "[1]", "null"))) fails Mistake { .. }
-}
-
-// The Pebble has both checks, and the Halo has only "silent".
-fn with_wording(model: Str, wording: Str) -> Text {
-  sample.replace("\"name\": \"{model}\"", "\"name\": \"{model}\", \"wording\": {wording}")
+  no_list = each(`"wax"`, "[1]", "null")
+  expect read(edited([:field("Battery", "sometimes", no_list)])) fails Mistake { .. }
 }
 
 test "an empty wording changes nothing, and nor does a check's usual question" {
-  expect read(with_wording("Pebble", each(`{}`, `{"wax": "Any wax?"}`))) == read(sample)
+  wording = each(`{}`, `{"wax": "Any wax?"}`)
+  expect read(edited([:field("Pebble", "wording", wording)])) == read(sample)
 }
 
 test "a model may use the words of a check that it lacks, and that check's signs don't count" {
   signs = each(`["wax"]`, `[], "sometimes": ["wax"]`)
-  halo = read(with_wording("Halo", `{"silent": "Any wax?"}`).replace(`["wax", "silent"]`, signs))[1]
+  wording = `{"silent": "Any wax?"}`
+  halo = read(edited([:field("Halo", "wording", wording), :raw(`["wax", "silent"]`, signs)]))[1]
   expect halo.checks == [Check { question: "Any wax?", difficulty: 1 }]
   expect halo.faults == [Fault { name: "Filter", signs: Set(), remedy: "New filter." }]
 }
 
 test "a wording is for known checks that the model has" {
-  expect read(with_wording("Halo", `{"wax": "Wax?", "Silent": "Quiet?"}`)) fails Mistake {
+  unknown = `{"wax": "Wax?", "Silent": "Quiet?"}`
+  expect read(edited([:field("Halo", "wording", unknown)])) fails Mistake {
     message: `model "Halo" names the unknown check "Silent"`,
   }
 
-  expect read(with_wording("Halo", `{"silent": "Quiet?", "wax": "Any wax?"}`)) fails Mistake {
+  lacking = `{"silent": "Quiet?", "wax": "Any wax?"}`
+  expect read(edited([:field("Halo", "wording", lacking)])) fails Mistake {
     message: `model "Halo" has wording for the check "wax", which it doesn't have`,
   }
 
-  expect read(
-    with_wording("Halo", each("null", "[]", `"Quiet?"`, `{"silent": null}`))
-  ) fails Mistake { .. }
+  mistyped = each("null", "[]", `"Quiet?"`, `{"silent": null}`)
+  expect read(edited([:field("Halo", "wording", mistyped)])) fails Mistake { .. }
 }
 
 test "a wording names a check just once, however that's escaped" {
-  again = each(`"silent": "Quiet?"`, `"silent": "Hushed?"`)
-  expect read(with_wording("Halo", "\{\"silent\": \"Quiet?\", {again}}")) fails Mistake {
+  again = each(`"silent": "Quiet?"`, `"silent": "Hushed?"`, `"\u0073ilent": "Hushed?"`)
+  wording = "\{\"silent\": \"Quiet?\", {again}}"
+  expect read(edited([:field("Halo", "wording", wording)])) fails Mistake {
     message: `"models[1].wording.silent": appears twice`,
   }
-
-  expect read(
-    with_wording("Halo", `{"silent": "Quiet?", "\u0073ilent": "Hushed?"}`)
-  ) fails Mistake { message: `"models[1].wording.silent": appears twice` }
 }
 
 // A character of a name, and whether the table spells it with \u.
@@ -324,13 +375,13 @@ test "every mistake in a wording has the whole name, however it's spelled" (lett
   tail = each("", `\",:.{}[]*`.repeat(20))
   name = letters.map(letter => "{letter.char}").join("") + tail
   key = `"` + letters.map(letter => letter.written()).join("") + json.quote(tail)[1..]
-  expect read(with_wording("Halo", "\{{key}: \"Quiet?\"}")) fails Mistake {
+  expect read(edited([:field("Halo", "wording", "\{{key}: \"Quiet?\"}")])) fails Mistake {
     message: "model \"Halo\" names the unknown check \"{name}\"",
   }
 
   for flaw in Flaw.all {
     earlier = json.quote(if flaw is :repeated { name } else { "{name}2" })
-    source = with_wording("Halo", "\{{earlier}: \"Hushed?\",{key}:{flaw.value}}")
+    source = edited([:field("Halo", "wording", "\{{earlier}: \"Hushed?\",{key}:{flaw.value}}")])
     for spelled in [source, "\u{feff}" + source.replace(`"wording": {`, `"w\u006frding": {`)] {
       expect read(spelled) fails Mistake { message: "\"models[1].wording.{name}\": {flaw.reason}" }
     }
@@ -339,7 +390,8 @@ test "every mistake in a wording has the whole name, however it's spelled" (lett
 
 test "a model's own question is one visible line, like any other" {
   text = each("", " a", "a\u{a0}", "a\nYes: go to 2", "a\u{2028}b", "\u{200b}")
-  expect read(with_wording("Halo", json.object().put("silent", text).finish())) fails Mistake {
+  wording = json.object().put("silent", text).finish()
+  expect read(edited([:field("Halo", "wording", wording)])) fails Mistake {
     message: `"models[1].wording.silent": must be one line of visible text, with no space at either end`,
   }
 }
@@ -351,7 +403,7 @@ test "a model's own question can't sound like another that it has" {
     (`{"silent": "Quiet?", "wax": "Quiet!"}`, "Quiet?"),
   )
 
-  expect read(with_wording("Pebble", wording)) fails Mistake {
+  expect read(edited([:field("Pebble", "wording", wording)])) fails Mistake {
     message: "the question \"{again}\" is listed twice for model \"Pebble\"",
   }
 }
@@ -363,7 +415,7 @@ test "a model's own question may sound like one that its callers never hear" {
     `{"wax": "Silent?", "silent": "Any wax?"}`,
   )
 
-  expect read(with_wording("Pebble", wording)) succeeds
+  expect read(edited([:field("Pebble", "wording", wording)])) succeeds
 }
 
 test "two spellings in a wording are refused if they sound the same, and only then" (
@@ -372,23 +424,26 @@ test "two spellings in a wording are refused if they sound the same, and only th
 ) {
   wording = json.object().put("wax", first.text()).put("silent", second.text()).finish()
   if first.sounds_like(second) {
-    expect read(with_wording("Pebble", wording)) fails Mistake { .. }
+    expect read(edited([:field("Pebble", "wording", wording)])) fails Mistake { .. }
   } else {
-    expect read(with_wording("Pebble", wording)) succeeds
+    expect read(edited([:field("Pebble", "wording", wording)])) succeeds
   }
 }
 
 test "a fault needs a model, and so does the table" {
-  expect mistake_after(`["Pebble"]`, "[]") == `fault "Battery" has an empty list of models`
+  expect read(edited([:raw(`["Pebble"]`, "[]")])) fails Mistake {
+    message: `fault "Battery" has an empty list of models`,
+  }
+
   expect read(`{"checks": [], "models": [], "faults": []}`) fails Mistake {
     message: "there are no models",
   }
 }
 
 test "text that wouldn't fit on a line of the deck is refused" {
-  text = each("", " a", `a\u00a0`, `a\nYes: go to 2`, `a\rb`, `a\u0085b`, `a\u2028b`)
-  field = each("Any wax?", "Halo", "New filter.", "Battery", "silent")
-  expect mistake_after(field, text).contains("must be one line")
+  escaped = each("", " a", `a\u00a0`, `a\nYes: go to 2`, `a\rb`, `a\u0085b`, `a\u2028b`)
+  field = each(LineField.all)
+  expect read(edited([:raw(field.text, escaped)])) fails Mistake { message: field.message() }
 }
 
 test "a line has no control character or line break, and no space of any kind at either end" {

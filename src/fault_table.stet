@@ -1,7 +1,7 @@
 // Reads a fault table, and works out each model's checks and faults.
 import json { Json }
 import unicode
-import ./json_path
+import ./json_message
 import ./models { Check, Fault, Model, Signs, referral }
 import ./rules { questions_are_distinct, remedies_are_distinct, words_of }
 import ./sounds { as_heard, find_alike, is_blank, none_sound_alike, same_or_distinct, sound_alike }
@@ -147,7 +147,7 @@ pub fn read(source: [u8]) -> List<Model> {
   }
 
   rows = json.decode_strict<Table>(source) catch e {
-    fail Mistake { message: json_message(source, e) }
+    fail Mistake { message: json_message.text(source, e) }
   }
 
   prove every same: Table {
@@ -168,23 +168,6 @@ pub fn read(source: [u8]) -> List<Model> {
   proof questions_stay_distinct(rows, models)
   proof remedies_stay_distinct(rows, models)
   models
-}
-
-// The library's message has a * in place of a Map's key, which would hide a reworded check's name.
-fn json_message(source: [u8], problem: json.Error) -> Text {
-  if problem.cause is not :not_json
-      and problem.offset is some(offset)
-      and json_path.steps_to(source, offset) is [
-        :member(some("models")),
-        :item(number),
-        :member(some("wording")),
-        :member(some(check)),
-        ..,
-      ] {
-    "\"models[{number}].wording.{check}\": {problem.reason}"
-  } else {
-    "{problem}"
-  }
 }
 
 fn Table.model(self, row: ModelRow) -> Model {

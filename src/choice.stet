@@ -1,49 +1,50 @@
 // Chooses among equally easy checks, to keep the paths short. No rule of the deck depends on which
 // one is chosen.
-import ./models { Case, Check, Ending }
+import ./models { Check, Ending }
+import ./ways { Way }
 
-// The search's time doubles with each case, so above this many the choice is an estimate.
-const max_searched_cases = 12
+// The search's time doubles with each way, so above this many the choice is an estimate.
+const max_searched_ways = 12
 
-// The estimate: how many pairs of cases need different endings, but answer this check alike.
-spec fn left_mixed(cases: [Case], check: Check) -> Int {
-  last = cases.last() else return 0
-  earlier = cases[..cases.size - 1]
+// The estimate: how many pairs of ways need different endings, but answer this check alike.
+spec fn left_mixed(ways: [Way], check: Check) -> Int {
+  last = ways.last() else return 0
+  earlier = ways[..ways.size - 1]
   left_mixed(earlier, check) + earlier.count(
-    case => case.ending != last.ending
-      and case.signs.has(check.question) == last.signs.has(check.question)
+    way => way.ending != last.ending
+      and way.signs.has(check.question) == last.signs.has(check.question)
   )
 }
 
 // Returns the position of the best check that has this difficulty. On a tie, that's the first.
-// Every check has to split the cases, and none may be easier than `difficulty`.
-pub fn best_check(checks: [Check], difficulty: Int, cases: [Case]) -> Size {
+// Every check has to split the ways, and none may be easier than `difficulty`.
+pub fn best_check(checks: [Check], difficulty: Int, ways: [Way]) -> Size {
   claim result < checks.size and checks[result].difficulty == difficulty
-  claim if cases.size > 12 {
+  claim if ways.size > 12 {
     every at, check in checks {
       if check.difficulty == difficulty {
-        (left_mixed(cases, checks[result]), result) <= (left_mixed(cases, check), at)
+        (left_mixed(ways, checks[result]), result) <= (left_mixed(ways, check), at)
       }
     }
   }
 
-  if cases.size > max_searched_cases {
-    // Each case's signs are read together, which is much faster than going check by check.
-    rows = cases.map(case => checks.map(check => {
-      check.difficulty == difficulty and case.signs.has(check.question)
+  if ways.size > max_searched_ways {
+    // Each way's signs are read together, which is much faster than going check by check.
+    rows = ways.map(way => checks.map(check => {
+      check.difficulty == difficulty and way.signs.has(check.question)
     }))
 
-    return cheapest(costs_of(checks, difficulty, at => estimate(cases, rows.map(row => row[at]))))
+    return cheapest(costs_of(checks, difficulty, at => estimate(ways, rows.map(row => row[at]))))
   }
 
-  splits = checks.map(check => split_by(check, cases)).sorted_by(split => split.difficulty)
-  var search = Search.new(cases)
-  everyone = members(cases, _ => true)
+  splits = checks.map(check => split_by(check, ways)).sorted_by(split => split.difficulty)
+  var search = Search.new(ways)
+  everyone = members(ways, _ => true)
   cheapest(
     costs_of(
       checks,
       difficulty,
-      at => search.cost_after(splits, everyone, split_by(checks[at], cases)),
+      at => search.cost_after(splits, everyone, split_by(checks[at], ways)),
     )
   )
 }
@@ -82,43 +83,43 @@ fn cheapest(costs: [Int?]) -> Size {
   best else panic("a check has this difficulty")
 }
 
-spec fn are_answers(cases: [Case], check: Check, answers: [Bool]) -> Bool {
-  answers.size == cases.size
-    and every at, case in cases { answers[at] == case.signs.has(check.question) }
+spec fn are_answers(ways: [Way], check: Check, answers: [Bool]) -> Bool {
+  answers.size == ways.size
+    and every at, way in ways { answers[at] == way.signs.has(check.question) }
 }
 
-fn estimate(cases: [Case], answers: [Bool]) -> Int {
+fn estimate(ways: [Way], answers: [Bool]) -> Int {
   claim every check: Check {
-    if are_answers(cases, check, answers) { result == left_mixed(cases, check) }
+    if are_answers(ways, check, answers) { result == left_mixed(ways, check) }
   }
 
-  mixed_pairs(cases, answers, true) + mixed_pairs(cases, answers, false)
+  mixed_pairs(ways, answers, true) + mixed_pairs(ways, answers, false)
 }
 
-// The part of `left_mixed` that comes from the cases that give this answer.
-spec fn mixed_on_side(cases: [Case], check: Check, answer: Bool) -> Int {
-  last = cases.last() else return 0
-  earlier = cases[..cases.size - 1]
+// The part of `left_mixed` that comes from the ways that give this answer.
+spec fn mixed_on_side(ways: [Way], check: Check, answer: Bool) -> Int {
+  last = ways.last() else return 0
+  earlier = ways[..ways.size - 1]
   mixed_on_side(earlier, check, answer)
     + if last.signs.has(check.question) != answer {
       0
     } else {
-      earlier.count(case => case.signs.has(check.question) == answer and case.ending != last.ending)
+      earlier.count(way => way.signs.has(check.question) == answer and way.ending != last.ending)
     }
 }
 
-// Among the cases that give this answer, counts the pairs that need different endings.
-fn mixed_pairs(cases: [Case], answers: [Bool], answer: Bool) -> Int {
+// Among the ways that give this answer, counts the pairs that need different endings.
+fn mixed_pairs(ways: [Way], answers: [Bool], answer: Bool) -> Int {
   claim every check: Check {
-    if are_answers(cases, check, answers) { result == mixed_on_side(cases, check, answer) }
+    if are_answers(ways, check, answers) { result == mixed_on_side(ways, check, answer) }
   }
 
   var seen_by_ending = Map<Ending, Int>(), seen = 0, pairs = 0
-  for at, case in cases {
+  for at, way in ways {
     invariant every check: Check {
-      if are_answers(cases, check, answers) {
-        pairs == mixed_on_side(cases[..at], check, answer) and every ending: Ending {
-          seen - (seen_by_ending.get(ending) else 0) == cases[..at].count(
+      if are_answers(ways, check, answers) {
+        pairs == mixed_on_side(ways[..at], check, answer) and every ending: Ending {
+          seen - (seen_by_ending.get(ending) else 0) == ways[..at].count(
             other => other.signs.has(check.question) == answer and other.ending != ending
           )
         }
@@ -126,7 +127,7 @@ fn mixed_pairs(cases: [Case], answers: [Bool], answer: Bool) -> Int {
     }
 
     if answers[at] != answer { continue }
-    edit same = seen_by_ending.get_or_insert(case.ending, 0)
+    edit same = seen_by_ending.get_or_insert(way.ending, 0)
     pairs += seen - same
     same += 1
     seen += 1
@@ -135,35 +136,32 @@ fn mixed_pairs(cases: [Case], answers: [Bool], answer: Bool) -> Int {
   pairs
 }
 
-// Some of the cases, with a bit for each.
+// Some of the ways, with a bit for each.
 type Group = u16
 
 data Split { difficulty: Int, yes: Group }
 
-fn members(cases: [Case], is_member: fn(Case) -> Bool) -> Group {
+fn members(ways: [Way], is_member: fn(Way) -> Bool) -> Group {
   var group: Group = 0
-  for at, case in cases {
-    if is_member(case) { group |= 1 << at }
+  for at, way in ways {
+    if is_member(way) { group |= 1 << at }
   }
 
   group
 }
 
-fn split_by(check: Check, cases: [Case]) -> Split {
-  Split {
-    difficulty: check.difficulty,
-    yes: members(cases, case => case.signs.has(check.question)),
-  }
+fn split_by(check: Check, ways: [Way]) -> Split {
+  Split { difficulty: check.difficulty, yes: members(ways, way => way.signs.has(check.question)) }
 }
 
 // Tries every order that keeps the easy questions first. A group's cost is the fewest questions
 // that its callers can be asked in all.
 type Search { same_ending: List<Group>, known_costs: List<Int?> }
 
-fn Search.new(cases: [Case]) -> Search {
+fn Search.new(ways: [Way]) -> Search {
   Search {
-    same_ending: cases.map(case => members(cases, other => other.ending == case.ending)),
-    known_costs: List.filled(1 << cases.size, none),
+    same_ending: ways.map(way => members(ways, other => other.ending == way.ending)),
+    known_costs: List.filled(1 << ways.size, none),
   }
 }
 

@@ -3,7 +3,8 @@
 // misreads.
 import glue
 import tasks
-import ./models { Case, Check, Ending, Model, Signs, answers_to, are_cases_of }
+import ./models { Check, Ending, Model, Signs }
+import ./ways { Way, answers_to, are_ways_of, ways_in }
 import ./old_reader { Call, Callers, OldReader }
 import ./rules {
   answer_alike, are_available, can_show, due_ending, is_easiest_first, needs_difficulty,
@@ -20,7 +21,7 @@ pub fn Problem.message(self) -> Text {
   }
 }
 
-// Returns a call for each of each model's cases.
+// Returns a call for each of each model's ways.
 pub fn walk_every_fault(deck: Str, models: [Model]) -> List<List<Call>> {
   claim if succeeds {
     any OldReader.walk(text, groups) returned calls {
@@ -82,35 +83,35 @@ spec fn was_fair(model: Model, at: Int, signs: Signs, call: Call) -> Bool {
 }
 
 // What it takes to judge a model's calls. `checks` has the easiest first, and `answers` has each
-// case's answers to them.
+// way's answers to them.
 type Judge {
   model: read Model,
-  cases: List<Case>,
+  ways: List<Way>,
   checks: List<Check>,
   by_question: Map<Text, Check>,
   answers: List<List<Bool>>,
   rivals: List<List<Size>>,
 }
-  claim are_cases_of(@model, @cases) and @answers.size == @cases.size
+  claim are_ways_of(@model, @ways) and @answers.size == @ways.size
   claim is_easiest_first(@checks) and are_available(@checks, @model.checks)
   claim every question, check in @by_question {
     check.question == question and @model.checks.has(check)
   }
   claim every at, row in @answers {
     row.size == @checks.size
-      and every number, check in @checks { row[number] == @cases[at].signs.has(check.question) }
+      and every number, check in @checks { row[number] == @ways[at].signs.has(check.question) }
   }
 
 fn Judge.new(model: Model) -> Judge {
   claim identical(result.model, model)
 
   checks = model.checks.sorted_by(check => check.difficulty)
-  cases = model.cases()
-  answers = cases.map(case => answers_to(checks, case.signs))
-  rivals = closest_rivals(cases, answers)
+  ways = ways_in(model)
+  answers = ways.map(way => answers_to(checks, way.signs))
+  rivals = closest_rivals(ways, answers)
   Judge {
     model,
-    cases,
+    ways,
     checks,
     by_question: Map.of(model.checks, check => (check.question, check)),
     answers,
@@ -118,12 +119,12 @@ fn Judge.new(model: Model) -> Judge {
   }
 }
 
-// For each case, finds the nearest before it and after it that need another ending, in the order of
+// For each way, finds the nearest before it and after it that need another ending, in the order of
 // their answers. Of all that need another ending, one of these two answers like it for the longest.
-fn closest_rivals(cases: [Case], answers: [List<Bool>]) -> List<List<Size>> {
-  in_order = List.filled_by(cases.size, at => Size(at)).sorted_by(at => answers[at][..])
-  runs = in_order.chunks_by(at => cases[at].ending)
-  var rivals = List.filled(cases.size, List<Size>())
+fn closest_rivals(ways: [Way], answers: [List<Bool>]) -> List<List<Size>> {
+  in_order = List.filled_by(ways.size, at => Size(at)).sorted_by(at => answers[at][..])
+  runs = in_order.chunks_by(at => ways[at].ending)
+  var rivals = List.filled(ways.size, List<Size>())
   for number in 1..runs.size {
     (before, after) = (runs[number - 1], runs[number])
     for at in before { rivals[at].push(after[0]) }
@@ -134,23 +135,23 @@ fn closest_rivals(cases: [Case], answers: [List<Bool>]) -> List<List<Size>> {
 }
 
 fn Judge.callers(self) -> Callers {
-  Callers { model: @model.name, signs: @cases.map(case => case.signs) }
+  Callers { model: @model.name, signs: @ways.map(way => way.signs) }
 }
 
 fn Judge.check_calls(self, calls: [Call]) {
   claim if succeeds { settle_every_way(@model, @callers(), calls) }
 
-  if calls.size != @cases.size { fail Problem.missing_calls }
+  if calls.size != @ways.size { fail Problem.missing_calls }
   for at, call in calls {
-    if not @is_fair(at, call) or not ends_at(call, @cases[at].ending) {
-      fail Problem.wrong_call(@model.name, @model.faults[@cases[at].fault].name)
+    if not @is_fair(at, call) or not ends_at(call, @ways[at].ending) {
+      fail Problem.wrong_call(@model.name, @model.faults[@ways[at].fault].name)
     }
   }
 }
 
 fn Judge.is_fair(self, at: Size, call: Call) -> Bool {
-  require at < @cases.size
-  claim if result { was_fair(@model, @cases[at].fault, @cases[at].signs, call) }
+  require at < @ways.size
+  claim if result { was_fair(@model, @ways[at].fault, @ways[at].signs, call) }
 
   if Set.of(call.questions).size != call.questions.size { return false }
 
@@ -168,11 +169,11 @@ fn Judge.is_fair(self, at: Size, call: Call) -> Bool {
     if check.difficulty <= asked[asked.size - 1].difficulty
         and needs_difficulty(
           @model,
-          @cases[at].fault,
-          @cases[at].signs,
+          @ways[at].fault,
+          @ways[at].signs,
           asked[asked.size - 1].difficulty,
         ) {
-      needs_difficulty(@model, @cases[at].fault, @cases[at].signs, check.difficulty)
+      needs_difficulty(@model, @ways[at].fault, @ways[at].signs, check.difficulty)
     }
   }
 
@@ -180,19 +181,17 @@ fn Judge.is_fair(self, at: Size, call: Call) -> Bool {
   asked.map(check => check.difficulty).is_sorted() and @needs(at, hardest.difficulty)
 }
 
-// All of the easier checks would leave this case mixed up with one that needs another ending.
+// All of the easier checks would leave this way mixed up with one that needs another ending.
 fn Judge.needs(self, at: Size, difficulty: Int) -> Bool {
-  require at < @cases.size
+  require at < @ways.size
   claim if result {
-    needs_difficulty(@model, @cases[at].fault, @cases[at].signs, difficulty)
+    needs_difficulty(@model, @ways[at].fault, @ways[at].signs, difficulty)
   }
 
   easier = @checks.partition_point(check => check.difficulty < difficulty)
   own = @answers[at][..easier]
   for other in @rivals[at] {
-    if @answers[other][..easier] == own and @cases[other].ending != @cases[at].ending {
-      return true
-    }
+    if @answers[other][..easier] == own and @ways[other].ending != @ways[at].ending { return true }
   }
 
   false

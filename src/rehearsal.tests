@@ -87,7 +87,7 @@ test "a deck that asks for an awkward check where an easy one would do is refuse
 }
 
 // Rules 1, 2 and 6 from their words in NOTES.md, without the code's shortcuts.
-fn is_plainly_fair(device: Model, cases: [Case], own: Case, asked: [Text]) -> Bool {
+fn is_plainly_fair(device: Model, ways: [Way], own: Way, asked: [Text]) -> Bool {
   var last = Int.min_value()
   for at, question in asked {
     check = device.checks.first_where(check => check.question == question) else return false
@@ -95,11 +95,11 @@ fn is_plainly_fair(device: Model, cases: [Case], own: Case, asked: [Text]) -> Bo
     last = check.difficulty
 
     easier = device.checks.filter(other => other.difficulty < check.difficulty)
-    left = cases.filter(case => {
-      easier.all(other => case.signs.has(other.question) == own.signs.has(other.question))
+    left = ways.filter(way => {
+      easier.all(other => way.signs.has(other.question) == own.signs.has(other.question))
     })
 
-    if left.all(case => case.ending == own.ending) { return false }
+    if left.all(way => way.ending == own.ending) { return false }
   }
 
   true
@@ -114,19 +114,19 @@ test "a call is passed if it's fair, and only then" (sketch: Sketch, letters: Le
   }
 
   judge = Judge.new(device)
-  cases = device.cases()
-  for at, case in cases {
-    expect judge.is_fair(at, call) == is_plainly_fair(device, cases, case, call.questions)
+  ways = ways_in(device)
+  for at, way in ways {
+    expect judge.is_fair(at, call) == is_plainly_fair(device, ways, way, call.questions)
   }
 }
 
-test "a case needs a difficulty if any other case is its rival, and only then" (sketch: Sketch) {
+test "a way needs a difficulty if any other way is its rival, and only then" (sketch: Sketch) {
   device = sketch.model()
   judge = Judge.new(device)
   for check in device.checks {
-    for at, case in judge.cases {
+    for at, way in judge.ways {
       expect judge.needs(at, check.difficulty)
-        == is_plainly_fair(device, judge.cases, case, [check.question])
+        == is_plainly_fair(device, judge.ways, way, [check.question])
     }
   }
 }
@@ -136,7 +136,7 @@ test "a reader that skips a model or a fault is refused" {
   expect walk_every_fault("", [pebble()]) fails :missing_calls
 }
 
-// This works from the spec's words, and not from `Model.cases`.
+// This works from the spec's words, and not from ways.stet.
 test "in the old reader, a fault gets its remedy unless another could answer alike" (
   first: Sketch,
   second: Sketch,

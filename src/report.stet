@@ -1,20 +1,21 @@
 // Tells the deck's author what happened when each fault was walked through the old reader.
 import unicode
-import ./models { Case, Fault, Model }
+import ./models { Fault, Model }
+import ./ways { Way, ways_in }
 import ./old_reader { Call }
 
-// `calls` has a call for each of each model's cases.
+// `calls` has a call for each of each model's ways.
 pub fn text(models: [Model], calls: [List<Call>]) -> Text {
   List.filled_by(models.size, at => section(models[at], calls[at])).join("\n")
 }
 
 // One way of a fault, and its call.
-data Walk { case: read Case, call: read Call }
+data Walk { way: read Way, call: read Call }
 
 fn section(model: Model, calls: [Call]) -> Text {
-  cases = model.cases()
-  walks = List.filled_by(cases.size, at => Walk { case: cases[at], call: calls[at] })
-  by_fault = walks.chunks_by(walk => walk.case.fault)
+  ways = ways_in(model)
+  walks = List.filled_by(ways.size, at => Walk { way: ways[at], call: calls[at] })
+  by_fault = walks.chunks_by(walk => walk.way.fault)
   if by_fault.is_empty() { return heading(model, by_fault) }
 
   difficulties = Map.of(model.checks, check => (check.question, check.difficulty))
@@ -23,7 +24,7 @@ fn section(model: Model, calls: [Call]) -> Text {
     in_order = by_fault[at].sorted_by(walk => walk.turns(fault))
     for on_path in in_order.chunks_by(walk => walk.call.numbers) {
       call = on_path[0].call
-      look_alike = on_path.filter_map(walk => walk.case.look_alike).min()
+      look_alike = on_path.filter_map(walk => walk.way.look_alike).min()
       rows.push([
         on_path[0].label(fault),
         call.numbers.map(number => "{number}").join(" > "),
@@ -46,7 +47,7 @@ fn heading(model: Model, by_fault: [[Walk]]) -> Text {
 // The names of the fault's `sometimes` checks that were asked, in order, each with its answer.
 fn Walk.answers(self, fault: Fault) -> List<(Text, Bool)> {
   @call.questions.filter_map(question => {
-    fault.sometimes.get(question).map(name => (copy name, @case.signs.has(question)))
+    fault.sometimes.get(question).map(name => (copy name, @way.signs.has(question)))
   })
 }
 

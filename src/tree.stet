@@ -1,6 +1,7 @@
 // Arranges one model's questions in a tree, with the easy ones first.
 import ./choice
-import ./models { Case, Check, Ending, Model, Signs, are_cases_of, is_case_of }
+import ./models { Check, Ending, Model, Signs }
+import ./ways { Way, are_ways_of, is_way_of, ways_in }
 import ./rules {
   alike_below, answer_alike, are_available, can_show, due_ending, is_easiest_first,
   needs_difficulty, never_repeats,
@@ -79,8 +80,8 @@ pub spec fn Tree.has_only_listed_paths(self, model: Model) -> Bool {
   if model.faults.size == 0 { return self == :end(:specialist) }
   every signs: Signs {
     any fault in model.faults {
-      any way: Signs {
-        can_show(model.checks, fault, way) and @share_a_path(signs, way)
+      any listed: Signs {
+        can_show(model.checks, fault, listed) and @share_a_path(signs, listed)
       }
     }
   }
@@ -110,114 +111,114 @@ pub fn for_model(model: Model) -> Tree {
   claim result.every_answer_matters()
   claim are_available(model.checks, result.checks())
 
-  cases = model.cases()
-  tree = grow(model.checks, cases)
-  proof cases_stand_for_callers(tree, model, cases)
+  ways = ways_in(model)
+  tree = grow(model.checks, ways)
+  proof ways_stand_for_callers(tree, model, ways)
   tree
 }
 
-// Another case needs a different ending, and no check below this difficulty tells the two apart.
-spec fn has_rival(checks: [Check], cases: [Case], case: Case, difficulty: Int) -> Bool {
-  any rival in cases {
-    rival.ending != case.ending and alike_below(difficulty, checks, rival.signs, case.signs)
+// Another way needs a different ending, and no check below this difficulty tells the two apart.
+spec fn has_rival(checks: [Check], ways: [Way], way: Way, difficulty: Int) -> Bool {
+  any rival in ways {
+    rival.ending != way.ending and alike_below(difficulty, checks, rival.signs, way.signs)
   }
 }
 
-spec fn asks_only_as_needed(tree: Tree, checks: [Check], cases: [Case], case: Case) -> Bool {
-  every check in tree.asked(case.signs) { has_rival(checks, cases, case, check.difficulty) }
+spec fn asks_only_as_needed(tree: Tree, checks: [Check], ways: [Way], way: Way) -> Bool {
+  every check in tree.asked(way.signs) { has_rival(checks, ways, way, check.difficulty) }
 }
 
-// Returns the tree for callers who are known to have one of these cases.
-fn grow(checks: [Check], cases: [Case]) -> Tree {
+// Returns the tree for callers who are known to have one of these ways.
+fn grow(checks: [Check], ways: [Way]) -> Tree {
   claim every signs: Signs {
-    every check in result.asked(signs) { checks.has(check) and splits(check, cases) }
+    every check in result.asked(signs) { checks.has(check) and splits(check, ways) }
   }
 
   claim every signs: Signs { never_repeats(result.asked(signs)) }
   claim every signs: Signs { is_easiest_first(result.asked(signs)) }
-  claim every case in cases { result.ending(case.signs) == case.ending }
-  claim every case in cases { asks_only_as_needed(result, checks, cases, case) }
+  claim every way in ways { result.ending(way.signs) == way.ending }
+  claim every way in ways { asks_only_as_needed(result, checks, ways, way) }
   claim result.every_answer_matters()
   claim are_available(checks, result.checks())
-  claim if cases.size == 0 {
+  claim if ways.size == 0 {
     result == :end(:specialist)
   } else {
     every signs: Signs {
-      any case in cases { result.share_a_path(signs, case.signs) }
+      any way in ways { result.share_a_path(signs, way.signs) }
     }
   }
 
-  first = cases.first() else return :end(:specialist)
-  if cases.all(case => case.ending == first.ending) { return :end(first.ending) }
+  first = ways.first() else return :end(:specialist)
+  if ways.all(way => way.ending == first.ending) { return :end(first.ending) }
 
-  // A check that's been asked no longer splits the cases that are left, so it isn't asked again.
-  useful = checks.filter(check => splits(check, cases))
+  // A check that's been asked no longer splits the ways that are left, so it isn't asked again.
+  useful = checks.filter(check => splits(check, ways))
   easiest = useful.min_by(check => check.difficulty) else panic("look-alikes have the same ending")
-  check = useful[choice.best_check(useful, easiest.difficulty, cases)]
-  yes_cases = cases.filter(case => case.signs.has(check.question))
-  no_cases = cases.filter(case => not case.signs.has(check.question))
-  yes = grow(useful, yes_cases)
-  no = grow(useful, no_cases)
+  check = useful[choice.best_check(useful, easiest.difficulty, ways)]
+  yes_ways = ways.filter(way => way.signs.has(check.question))
+  no_ways = ways.filter(way => not way.signs.has(check.question))
+  yes = grow(useful, yes_ways)
+  no = grow(useful, no_ways)
 
-  proof easiest_is_needed(checks, cases, check.difficulty)
-  proof rivals_remain(checks, useful, cases, yes_cases, yes)
-  proof rivals_remain(checks, useful, cases, no_cases, no)
+  proof easiest_is_needed(checks, ways, check.difficulty)
+  proof rivals_remain(checks, useful, ways, yes_ways, yes)
+  proof rivals_remain(checks, useful, ways, no_ways, no)
 
   // There's no point in asking if the same thing happens after either answer.
   if yes == no { yes } else { :ask(check, yes, no) }
 }
 
-fn splits(check: Check, cases: [Case]) -> Bool {
-  cases.any(case => case.signs.has(check.question))
-    and cases.any(case => not case.signs.has(check.question))
+fn splits(check: Check, ways: [Way]) -> Bool {
+  ways.any(way => way.signs.has(check.question))
+    and ways.any(way => not way.signs.has(check.question))
 }
 
-// If no easier check splits the cases, any two with different endings are each other's rivals.
-proof fn easiest_is_needed(checks: [Check], cases: [Case], difficulty: Int) {
-  require any case in cases { case.ending != cases[0].ending }
-  require every check in checks { check.difficulty >= difficulty or not splits(check, cases) }
-  claim every case in cases { has_rival(checks, cases, case, difficulty) }
+// If no easier check splits the ways, any two with different endings are each other's rivals.
+proof fn easiest_is_needed(checks: [Check], ways: [Way], difficulty: Int) {
+  require any way in ways { way.ending != ways[0].ending }
+  require every check in checks { check.difficulty >= difficulty or not splits(check, ways) }
+  claim every way in ways { has_rival(checks, ways, way, difficulty) }
 }
 
-// A rival within one side is a rival among all the cases, as they agree on the dropped checks.
-proof fn rivals_remain(checks: [Check], useful: [Check], cases: [Case], side: [Case], tree: Tree) {
-  require every check in checks { useful.has(check) or not splits(check, cases) }
-  require every case in side {
-    any same in cases { identical(same, case) }
+// A rival within one side is a rival among all the ways, as they agree on the dropped checks.
+proof fn rivals_remain(checks: [Check], useful: [Check], ways: [Way], side: [Way], tree: Tree) {
+  require every check in checks { useful.has(check) or not splits(check, ways) }
+  require every way in side {
+    any same in ways { identical(same, way) }
   }
 
-  require every case in side { asks_only_as_needed(tree, useful, side, case) }
-  claim every case in side { asks_only_as_needed(tree, checks, cases, case) }
+  require every way in side { asks_only_as_needed(tree, useful, side, way) }
+  claim every way in side { asks_only_as_needed(tree, checks, ways, way) }
 }
 
-// Whoever has a listed fault answers like one of the cases, and so is treated like it.
-proof fn cases_stand_for_callers(tree: Tree, model: Model, cases: [Case]) {
-  require are_cases_of(model, cases)
+// Whoever has a listed fault answers like one of the ways, and so is treated like it.
+proof fn ways_stand_for_callers(tree: Tree, model: Model, ways: [Way]) {
+  require are_ways_of(model, ways)
   require every signs: Signs { are_available(model.checks, tree.asked(signs)) }
-  require every case in cases { tree.ending(case.signs) == case.ending }
-  require every case in cases { asks_only_as_needed(tree, model.checks, cases, case) }
+  require every way in ways { tree.ending(way.signs) == way.ending }
+  require every way in ways { asks_only_as_needed(tree, model.checks, ways, way) }
   claim tree.settles_faults(model)
 
-  prove every case in cases {
+  prove every way in ways {
     every signs: Signs {
-      if answer_alike(model.checks, case.signs, signs) { settles(tree, model, case.fault, signs) }
+      if answer_alike(model.checks, way.signs, signs) { settles(tree, model, way.fault, signs) }
     }
   } by {
-    case_stands_for_caller(tree, model, cases, case, signs)
+    way_stands_for_caller(tree, model, ways, way, signs)
   }
 }
 
-proof fn case_stands_for_caller(tree: Tree, model: Model, cases: [Case], case: Case, signs: Signs) {
-  require every other in cases { is_case_of(model, other) }
-  require is_case_of(model, case)
-  require are_available(model.checks, tree.asked(case.signs))
-  require tree.ending(case.signs) == case.ending
-  require asks_only_as_needed(tree, model.checks, cases, case)
-  claim if answer_alike(model.checks, case.signs, signs) { settles(tree, model, case.fault, signs) }
+proof fn way_stands_for_caller(tree: Tree, model: Model, ways: [Way], way: Way, signs: Signs) {
+  require every other in ways { is_way_of(model, other) }
+  require is_way_of(model, way)
+  require are_available(model.checks, tree.asked(way.signs))
+  require tree.ending(way.signs) == way.ending
+  require asks_only_as_needed(tree, model.checks, ways, way)
+  claim if answer_alike(model.checks, way.signs, signs) { settles(tree, model, way.fault, signs) }
 
-  if answer_alike(model.checks, case.signs, signs) {
-    alike_callers_get_one_call(tree, model.checks, case.signs, signs)
-    prove due_ending(model, case.fault, signs) == case.ending
+  if answer_alike(model.checks, way.signs, signs) {
+    alike_callers_get_one_call(tree, model.checks, way.signs, signs)
+    prove due_ending(model, way.fault, signs) == way.ending
   }
 }
 
@@ -240,11 +241,11 @@ pub proof fn endings_are_due(tree: Tree, model: Model) {
   claim tree.has_only_due_endings(model)
 
   prove every signs: Signs {
-    every way: Signs {
-      if tree.share_a_path(signs, way) { tree.ending(signs) == tree.ending(way) }
+    every listed: Signs {
+      if tree.share_a_path(signs, listed) { tree.ending(signs) == tree.ending(listed) }
     }
   } by {
-    one_path_has_one_ending(tree, signs, way)
+    one_path_has_one_ending(tree, signs, listed)
   }
 }
 

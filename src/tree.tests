@@ -67,14 +67,14 @@ test "any caller gets the model's own checks, once each and easiest first" (
   expect checks.map(check => check.difficulty).is_sorted()
 }
 
-test "every case reaches its ending" (sketch: Sketch) {
+test "every way reaches its ending" (sketch: Sketch) {
   tree = for_model(sketch.model())
-  for case in sketch.model().cases() { expect tree.call(case.signs).1 == case.ending }
+  for way in ways_in(sketch.model()) { expect tree.call(way.signs).1 == way.ending }
 }
 
 fn total_questions(device: Model) -> Int {
   tree = for_model(device)
-  device.cases().sum(case => tree.call(case.signs).0.size)
+  ways_in(device).sum(way => tree.call(way.signs).0.size)
 }
 
 test "the search beats starting with the most even split" {
@@ -83,15 +83,15 @@ test "the search beats starting with the most even split" {
 }
 
 // The slow, plain version of the search.
-fn fewest_questions(checks: [Check], cases: [Case]) -> Int {
-  if cases.all(case => case.ending == cases[0].ending) { return 0 }
+fn fewest_questions(checks: [Check], ways: [Way]) -> Int {
+  if ways.all(way => way.ending == ways[0].ending) { return 0 }
 
   var options = List<(Int, Int)>()
   for check in checks {
-    yes = cases.filter(case => case.signs.has(check.question))
-    no = cases.filter(case => not case.signs.has(check.question))
+    yes = ways.filter(way => way.signs.has(check.question))
+    no = ways.filter(way => not way.signs.has(check.question))
     if yes.is_empty() or no.is_empty() { continue }
-    total = cases.size + fewest_questions(checks, yes) + fewest_questions(checks, no)
+    total = ways.size + fewest_questions(checks, yes) + fewest_questions(checks, no)
     options.push((check.difficulty, total))
   }
 
@@ -100,8 +100,8 @@ fn fewest_questions(checks: [Check], cases: [Case]) -> Int {
 
 test "with up to 12 ways, no easiest-first order asks fewer questions" (sketch: Sketch) {
   var device = each(sketch.steady_model(), sketch.model())
-  while device.cases().size > 12 { _ = device.faults.pop() }
-  expect total_questions(device) <= fewest_questions(device.checks, device.cases())
+  while ways_in(device).size > 12 { _ = device.faults.pop() }
+  expect total_questions(device) <= fewest_questions(device.checks, ways_in(device))
 }
 
 // The letters that stand for this number's bits, from the lowest.
@@ -134,23 +134,23 @@ test "with more faults than are searched, those with one remedy needn't be told 
 }
 
 // The slow, plain version of the estimate.
-fn pairs_left_mixed(cases: [Case], check: Check) -> Int {
-  cases.sum(first => cases.count(second => {
+fn pairs_left_mixed(ways: [Way], check: Check) -> Int {
+  ways.sum(first => ways.count(second => {
     first.ending != second.ending
       and first.signs.has(check.question) == second.signs.has(check.question)
   }))
 }
 
 // The slow, plain version of the whole tree, from the words of README.md and NOTES.md.
-fn plain_tree(checks: [Check], cases: [Case]) -> Tree {
-  if cases.all(case => case.ending == cases[0].ending) { return :end(cases[0].ending) }
+fn plain_tree(checks: [Check], ways: [Way]) -> Tree {
+  if ways.all(way => way.ending == ways[0].ending) { return :end(ways[0].ending) }
 
   var options = List<(Int, Int, Int)>()
   for at, check in checks {
-    (yes, no) = sides(cases, check)
+    (yes, no) = sides(ways, check)
     if yes.is_empty() or no.is_empty() { continue }
-    cost = if cases.size > 12 {
-      pairs_left_mixed(cases, check)
+    cost = if ways.size > 12 {
+      pairs_left_mixed(ways, check)
     } else {
       fewest_questions(checks, yes) + fewest_questions(checks, no)
     }
@@ -159,16 +159,16 @@ fn plain_tree(checks: [Check], cases: [Case]) -> Tree {
   }
 
   best = checks[(options.min() else panic("some check tells different endings apart")).2]
-  (yes, no) = sides(cases, best)
+  (yes, no) = sides(ways, best)
   if_yes = plain_tree(checks, yes)
   if_no = plain_tree(checks, no)
   if if_yes == if_no { if_yes } else { :ask(best, if_yes, if_no) }
 }
 
-fn sides(cases: [Case], check: Check) -> (List<Case>, List<Case>) {
+fn sides(ways: [Way], check: Check) -> (List<Way>, List<Way>) {
   (
-    cases.filter(case => case.signs.has(check.question)),
-    cases.filter(case => not case.signs.has(check.question)),
+    ways.filter(way => way.signs.has(check.question)),
+    ways.filter(way => not way.signs.has(check.question)),
   )
 }
 
@@ -179,7 +179,7 @@ test "on both sides of 12 faults, the tree is the plain version's" (seed: u64) {
   checks = "abcdef".char_list().map(letter => "{letter}{1 + rng.below(5) / 4}")
   faults = List.filled_by(count, _ => "{in_binary(rng.below(64), "abcdef")}:{rng.below(5)}")
   device = model(checks.join(" "), faults.join(" "))
-  expect for_model(device).outline() == plain_tree(device.checks, device.cases()).outline()
+  expect for_model(device).outline() == plain_tree(device.checks, ways_in(device)).outline()
 }
 
 test "on both sides of 12 ways, the tree is the plain version's" (seed: u64) {
@@ -193,5 +193,5 @@ test "on both sides of 12 ways, the tree is the plain version's" (seed: u64) {
   })
 
   device = model(checks.join(" "), faults.join(" "))
-  expect for_model(device).outline() == plain_tree(device.checks, device.cases()).outline()
+  expect for_model(device).outline() == plain_tree(device.checks, ways_in(device)).outline()
 }

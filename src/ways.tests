@@ -1,7 +1,7 @@
 import ./samples { Sketch, every_caller, faults_showing, model, signs }
 
 fn endings(checks: Str, faults: Str) -> List<Ending> {
-  model(checks, faults).cases().map(case => case.ending)
+  ways_in(model(checks, faults)).map(way => way.ending)
 }
 
 test "a fault gets its remedy only if the model has a check that tells it apart" {
@@ -16,11 +16,11 @@ test "faults that look alike go to a specialist even if they have the same remed
 test "a model's only fault needs no checks" { expect endings("", "a:x") == [:remedy("x")] }
 
 test "each fault's look-alike is the first other one" {
-  expect model("a1", "a:w -:x ab:y a:z").cases().map(case => case.look_alike) == [2, none, 0, 0]
+  expect ways_in(model("a1", "a:w -:x ab:y a:z")).map(way => way.look_alike) == [2, none, 0, 0]
 }
 
 test "a fault has a way for each choice of answers to the checks that its model has" {
-  expect model("a1 b1 c1", "a?bcd:x").cases().map(case => case.signs.value)
+  expect ways_in(model("a1 b1 c1", "a?bcd:x")).map(way => way.signs.value)
     == [signs("abc"), signs("ac"), signs("ab"), signs("a")]
 }
 
@@ -32,17 +32,17 @@ test "only the way that another fault can show goes to a specialist" {
   expect endings("a1 b1", "a?b:x ab:{each("x", "y")}") == [:specialist, :remedy("x"), :specialist]
 }
 
-test "each way of each fault is a case just once, with its first look-alike" (sketch: Sketch) {
+test "each way of each fault is listed just once, with its first look-alike" (sketch: Sketch) {
   device = sketch.model()
-  cases = device.cases()
-  expect cases.map(case => case.fault).is_sorted()
+  ways = ways_in(device)
+  expect ways.map(way => way.fault).is_sorted()
   for shown in every_caller(device) {
     faults = faults_showing(device, shown)
     answers = answers_to(device.checks, shown)
-    found = cases.filter(case => answers_to(device.checks, case.signs) == answers)
-    expect found.map(case => case.fault) == faults
-    for case in found {
-      expect case.look_alike == faults.first_where(at => at != case.fault)
+    found = ways.filter(way => answers_to(device.checks, way.signs) == answers)
+    expect found.map(way => way.fault) == faults
+    for way in found {
+      expect way.look_alike == faults.first_where(at => at != way.fault)
     }
   }
 }

@@ -4,6 +4,7 @@ import ./rules {
   can_show, never_sounds_repeated, questions_are_distinct, remedies_are_distinct, words_of,
 }
 import ./tree { Tree }
+import ./ways { ModelWays, models_of }
 import ./sounds { sound_alike }
 
 pub type Jump = card(Size) | end(Ending)
@@ -148,7 +149,8 @@ proof fn Deck.keeps_endings_apart(self, models: [Model]) {
   }
 }
 
-pub fn for_models(models: [Model]) -> Deck {
+pub fn for_models(all_ways: [ModelWays]) -> Deck {
+  spec models = models_of(all_ways)
   proved require every model in models { has_one_check_per_question(model) }
   claim result.serves_all(models)
   claim result.never_misleads(models)
@@ -161,16 +163,16 @@ pub fn for_models(models: [Model]) -> Deck {
   }
 
   var pile = Pile {}, starts = List<Start>()
-  for at, model in reverse models {
+  for at, listed in reverse all_ways {
     invariant starts.size == models.size - at
     invariant every done, start in starts {
       lands_below(start.first, pile.cards.size) and serves(pile.cards, start, models[at + done])
     }
 
-    questions = tree.for_model(model)
+    questions = tree.for_model(listed)
     first = pile.add_tree(questions)
-    prove paths_from(pile.cards, first, model.checks) == questions
-    starts.insert(0, Start { model: model.name, first })
+    prove paths_from(pile.cards, first, listed.model.checks) == questions
+    starts.insert(0, Start { model: listed.model.name, first })
   }
 
   Deck { starts, cards: pile.cards }

@@ -10,6 +10,7 @@ import ./models { Model }
 import ./printing
 import ./rehearsal
 import ./report
+import ./ways { list_ways, models_of }
 
 // Turns a table of hearing aid faults into a deck of yes-or-no cards, and prints the path that each
 // fault takes through it.
@@ -49,8 +50,8 @@ spec fn is_deck_for(models: [Model], text: [u8]) -> Bool {
 
 // Rule 7.
 spec fn was_walked(models: [Model], text: [u8]) -> Bool {
-  any rehearsal.walk_every_fault(walked, walked_for) returned _ {
-    walked.bytes == text and identical(walked_for, models)
+  any rehearsal.walk_every_way(walked, walked_for) returned _ {
+    walked.bytes == text and identical(models_of(walked_for), models)
   }
 }
 
@@ -63,15 +64,16 @@ type Failure = bad_table(Text) | bad_file(Text) | bad_deck(Text)
 
 fn run(options: Options) {
   models = read_table(options)
-  cards = printing.deck_text(deck.for_models(models))
-  calls = rehearsal.walk_every_fault(cards, models) catch rehearsal.Problem(e) {
+  all_ways = list_ways(models)
+  cards = printing.deck_text(deck.for_models(all_ways))
+  rehearsals = rehearsal.walk_every_way(cards, all_ways) catch rehearsal.Problem(e) {
     fail Failure.bad_deck(e.message())
   }
 
   // Making the cards can take a while, and another file may have been put there since.
   require_replaceable(options)
   io.save(options.deck.path(), cards) catch e { fail Failure.bad_file("{e}") }
-  io.with_stdout(add => add(report.text(models, calls))) catch e {
+  io.with_stdout(add => add(report.text(rehearsals))) catch e {
     fail Failure.bad_file("the deck was saved, but the report is incomplete: {e}")
   }
 }

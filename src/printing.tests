@@ -1,4 +1,5 @@
 import ./samples { model }
+import ./ways { list_ways }
 
 test "cards come before endings, and a model may start at either" {
   models = [
@@ -7,7 +8,7 @@ test "cards come before endings, and a model may start at either" {
     model("", "a:Charge.", name: "Halo"),
   ]
 
-  expect deck_text(deck.for_models(models)) == """
+  expect deck_text(deck.for_models(list_ways(models))) == """
     HEARING AID HELP CARDS
 
     Start at 1 for Breeze

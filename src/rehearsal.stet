@@ -4,7 +4,7 @@
 import glue
 import tasks
 import ./models { Check, Ending, Model, Signs }
-import ./ways { Way, answers_to, are_ways_of, ways_in }
+import ./ways { ModelWays, Way, answers_to, are_ways_of }
 import ./old_reader { Call, Callers, OldReader }
 import ./rules {
   answer_alike, are_available, can_show, due_ending, is_easiest_first, needs_difficulty,
@@ -21,27 +21,55 @@ pub fn Problem.message(self) -> Text {
   }
 }
 
-// Returns a call for each of each model's ways.
-pub fn walk_every_fault(deck: Str, models: [Model]) -> List<List<Call>> {
+// A way, and the call that the old reader made for it.
+pub data Walk { way: read Way, call: Call }
+
+// A walk for each of the model's ways, in their order.
+pub data Rehearsal { model: read Model, walks: List<Walk> }
+
+// Returns each model's rehearsal, once all the calls have been found to keep the rules.
+pub fn walk_every_way(deck: Str, all_ways: [ModelWays]) -> List<Rehearsal> {
   claim if succeeds {
     any OldReader.walk(text, groups) returned calls {
       text == deck
-        and calls == result
-        and groups.size == models.size
-        and result.size == models.size
-        and every at, model in models { settle_every_way(model, groups[at], result[at]) }
+        and groups.size == all_ways.size
+        and calls.size == all_ways.size
+        and result.size == all_ways.size
+        and every at, listed in all_ways {
+          settle_every_way(listed.model, groups[at], calls[at])
+            and result[at].records(listed.model, groups[at], calls[at])
+        }
     }
   }
 
-  judges = models.map(model => Judge.new(model))
+  judges = all_ways.map(listed => Judge.new(listed))
   callers = judges.map(judge => judge.callers())
   calls = tasks.isolated(() => OldReader.walk(deck, callers)) catch glue.LibraryError(e) {
     fail Problem.unreadable(e.message)
   }
 
-  if calls.size != models.size { fail Problem.missing_calls }
+  if calls.size != all_ways.size { fail Problem.missing_calls }
   for at, judge in judges { judge.check_calls(calls[at]) }
-  calls
+
+  var rehearsals = List<Rehearsal>()
+  for at, own_calls in take calls { rehearsals.push(Rehearsal.new(all_ways[at], own_calls)) }
+  rehearsals
+}
+
+// It has just these calls, each with the way whose answers that caller gave.
+spec fn Rehearsal.records(self, model: Model, group: Callers, calls: [Call]) -> Bool {
+  identical(@model, model)
+    and @walks.size == calls.size
+    and @walks.size == group.signs.size
+    and every at, walk in @walks { walk.call == calls[at] and walk.way.signs == group.signs[at] }
+}
+
+fn Rehearsal.new(listed: ModelWays, take calls: List<Call>) -> Rehearsal {
+  require calls.size == listed.ways.size
+
+  var walks = List<Walk>()
+  for at, call in take calls { walks.push(Walk { way: listed.ways[at], call }) }
+  Rehearsal { model: listed.model, walks }
 }
 
 // However one of the model's faults shows, a caller gave those answers, and their call kept the
@@ -86,7 +114,7 @@ spec fn was_fair(model: Model, at: Int, signs: Signs, call: Call) -> Bool {
 // way's answers to them.
 type Judge {
   model: read Model,
-  ways: List<Way>,
+  ways: [Way],
   checks: List<Check>,
   by_question: Map<Text, Check>,
   answers: List<List<Bool>>,
@@ -102,11 +130,11 @@ type Judge {
       and every number, check in @checks { row[number] == @ways[at].signs.has(check.question) }
   }
 
-fn Judge.new(model: Model) -> Judge {
-  claim identical(result.model, model)
+fn Judge.new(listed: ModelWays) -> Judge {
+  claim identical(result.model, listed.model) and identical(result.ways, listed.ways)
 
+  ModelWays { model, ways } = listed
   checks = model.checks.sorted_by(check => check.difficulty)
-  ways = ways_in(model)
   answers = ways.map(way => answers_to(checks, way.signs))
   rivals = closest_rivals(ways, answers)
   Judge {

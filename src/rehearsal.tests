@@ -2,20 +2,25 @@
 import ./deck
 import ./printing
 import ./samples { Letters, Sketch, every_caller, faults_showing, model }
+import ./ways { list_ways }
 
 fn pebble() -> Model {
   model("a1 b2", "ab:Dry. a:Clean. -:Wait. c:Wait.", name: "Pebble")
 }
 
-fn printed(models: [Model]) -> Text { printing.deck_text(deck.for_models(models)) }
+fn printed(models: [Model]) -> Text { printing.deck_text(deck.for_models(list_ways(models))) }
+
+fn calls_through(cards: Str, models: [Model]) -> List<List<Call>> {
+  walk_every_way(cards, list_ways(models)).map(rehearsal => rehearsal.walks.map(walk => walk.call))
+}
 
 fn walk_edited(before: Str, after: Str) -> List<List<Call>> {
-  walk_every_fault(printed([pebble()]).replace(before, after), [pebble()])
+  calls_through(printed([pebble()]).replace(before, after), [pebble()])
 }
 
 test "the old reader walks every fault" {
   referral = Call { numbers: [1, 3], questions: ["a"], remedy: none }
-  expect walk_every_fault(printed([pebble()]), [pebble()]) == [
+  expect calls_through(printed([pebble()]), [pebble()]) == [
     [
       Call { numbers: [1, 2, 4], questions: ["a", "b"], remedy: "Dry." },
       Call { numbers: [1, 2, 5], questions: ["a", "b"], remedy: "Clean." },
@@ -23,6 +28,17 @@ test "the old reader walks every fault" {
       referral,
     ],
   ]
+}
+
+test "each call comes with the way that it was made for" {
+  models = [model("a1 b1", "a?b:x -:y", name: "first"), pebble()]
+  all_ways = list_ways(models)
+  rehearsals = walk_every_way(printed(models), all_ways)
+  expect rehearsals.map(rehearsal => rehearsal.model.name) == ["first", "Pebble"]
+  for at, rehearsal in rehearsals {
+    expect rehearsal.walks.map(walk => copy walk.way) == all_ways[at].ways
+    expect rehearsal.walks.all(walk => ends_at(walk.call, walk.way.ending))
+  }
 }
 
 test "a deck that the old reader can't read is refused" {
@@ -39,16 +55,16 @@ test "a deck that gives a wrong ending is refused" {
 
 test "a deck that's wrong for just one way of a fault is refused" {
   models = [model("a1 b1", "a?b:x -:y")]
-  expect walk_every_fault(printed(models), models)[0].size == 3
+  expect calls_through(printed(models), models)[0].size == 3
 
   forgetful = printed([model("a1 b1", each("ab:x a:z -:y", "ab:z a:x -:y"))])
-  expect walk_every_fault(forgetful, models) fails :wrong_call("M", "a?b:x")
+  expect calls_through(forgetful, models) fails :wrong_call("M", "a?b:x")
 }
 
 test "a call that repeats a question, or asks one that the model lacks, is refused" {
   questions: List<Text> = each(["a", "a"], ["b"])
   OldReader.walk.answer_next([[Call { numbers: [1, 2], questions, remedy: "x" }]])
-  expect walk_every_fault("", [model("a1", "a:x")]) fails :wrong_call("M", "a:x")
+  expect calls_through("", [model("a1", "a:x")]) fails :wrong_call("M", "a:x")
 }
 
 test "the real reader reports a repeated or missing check, though the endings are right" {
@@ -66,13 +82,13 @@ test "the real reader reports a repeated or missing check, though the endings ar
     """
 
   models = [model("a1", "a:x -:y")]
-  expect walk_every_fault(cards, models) fails :wrong_call("M", "a:x")
-  expect walk_every_fault(cards.replace("Start at 1", "Start at 2"), models) succeeds
+  expect calls_through(cards, models) fails :wrong_call("M", "a:x")
+  expect calls_through(cards.replace("Start at 1", "Start at 2"), models) succeeds
 }
 
 // The deck is built for other difficulties than the walk knows, so its endings are all right.
 fn walk_misjudged(built_for: Str, checks: Str, faults: Str) -> List<List<Call>> {
-  walk_every_fault(printed([model(built_for, faults)]), [model(checks, faults)])
+  calls_through(printed([model(built_for, faults)]), [model(checks, faults)])
 }
 
 test "a deck that asks an easy question after a hard one is refused" {
@@ -113,8 +129,9 @@ test "a call is passed if it's fair, and only then" (sketch: Sketch, letters: Le
     remedy: none,
   }
 
-  judge = Judge.new(device)
-  ways = ways_in(device)
+  listed = ModelWays(device)
+  judge = Judge.new(listed)
+  ways = listed.ways
   for at, way in ways {
     expect judge.is_fair(at, call) == is_plainly_fair(device, ways, way, call.questions)
   }
@@ -122,7 +139,8 @@ test "a call is passed if it's fair, and only then" (sketch: Sketch, letters: Le
 
 test "a way needs a difficulty if any other way is its rival, and only then" (sketch: Sketch) {
   device = sketch.model()
-  judge = Judge.new(device)
+  listed = ModelWays(device)
+  judge = Judge.new(listed)
   for check in device.checks {
     for at, way in judge.ways {
       expect judge.needs(at, check.difficulty)
@@ -133,7 +151,7 @@ test "a way needs a difficulty if any other way is its rival, and only then" (sk
 
 test "a reader that skips a model or a fault is refused" {
   OldReader.walk.answer_next(each([], [[]]))
-  expect walk_every_fault("", [pebble()]) fails :missing_calls
+  expect calls_through("", [pebble()]) fails :missing_calls
 }
 
 // This works from the spec's words, and not from ways.stet.
@@ -143,7 +161,7 @@ test "in the old reader, a fault gets its remedy unless another could answer ali
 ) {
   models = [first.model("first"), second.model("second")]
   cards = printed(models)
-  expect walk_every_fault(cards, models) succeeds
+  expect calls_through(cards, models) succeeds
 
   groups = models.map(device => Callers { model: device.name, signs: every_caller(device) })
   calls = OldReader.walk(cards, groups)

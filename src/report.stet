@@ -1,32 +1,26 @@
 // Tells the deck's author what happened when each fault was walked through the old reader.
 import unicode
 import ./models { Fault, Model }
-import ./ways { Way, ways_in }
 import ./old_reader { Call }
+import ./rehearsal { Rehearsal, Walk }
 
-// `calls` has a call for each of each model's ways.
-pub fn text(models: [Model], calls: [List<Call>]) -> Text {
-  List.filled_by(models.size, at => section(models[at], calls[at])).join("\n")
+pub fn text(rehearsals: [Rehearsal]) -> Text {
+  rehearsals.map(rehearsal => section(rehearsal.model, rehearsal.walks)).join("\n")
 }
 
-// One way of a fault, and its call.
-data Walk { way: read Way, call: read Call }
-
-fn section(model: Model, calls: [Call]) -> Text {
-  ways = ways_in(model)
-  walks = List.filled_by(ways.size, at => Walk { way: ways[at], call: calls[at] })
+fn section(model: Model, walks: [Walk]) -> Text {
   by_fault = walks.chunks_by(walk => walk.way.fault)
   if by_fault.is_empty() { return heading(model, by_fault) }
 
   difficulties = Map.of(model.checks, check => (check.question, check.difficulty))
   var rows: List<List<Text>> = [["Fault", "Path", "Hardest", "Ending"]]
   for at, fault in model.faults {
-    in_order = by_fault[at].sorted_by(walk => walk.turns(fault))
+    in_order = by_fault[at].sorted_by(walk => turns(walk, fault))
     for on_path in in_order.chunks_by(walk => walk.call.numbers) {
       call = on_path[0].call
       look_alike = on_path.filter_map(walk => walk.way.look_alike).min()
       rows.push([
-        on_path[0].label(fault),
+        label(on_path[0], fault),
         call.numbers.map(number => "{number}").join(" > "),
         hardest(call, difficulties),
         call.remedy else why_referred(model, at, look_alike),
@@ -45,17 +39,20 @@ fn heading(model: Model, by_fault: [[Walk]]) -> Text {
 }
 
 // The names of the fault's `sometimes` checks that were asked, in order, each with its answer.
-fn Walk.answers(self, fault: Fault) -> List<(Text, Bool)> {
-  @call.questions.filter_map(question => {
-    fault.sometimes.get(question).map(name => (copy name, @way.signs.has(question)))
+fn answers_on(walk: Walk, fault: Fault) -> List<(Text, Bool)> {
+  walk.call.questions.filter_map(question => {
+    fault.sometimes.get(question).map(name => (copy name, walk.way.signs.has(question)))
   })
 }
 
 // A fault's paths part only at its `sometimes` checks, and the yes sorts first.
-fn Walk.turns(self, fault: Fault) -> List<Bool> { @answers(fault).map(((_, is_yes)) => not is_yes) }
+fn turns(walk: Walk, fault: Fault) -> List<Bool> {
+  answers_on(walk, fault).map(((_, is_yes)) => not is_yes)
+}
 
-fn Walk.label(self, fault: Fault) -> Text {
-  answers = @answers(fault).map(((name, is_yes)) => "{name}: {if is_yes { "yes" } else { "no" }}")
+fn label(walk: Walk, fault: Fault) -> Text {
+  answers =
+    answers_on(walk, fault).map(((name, is_yes)) => "{name}: {if is_yes { "yes" } else { "no" }}")
   if answers.is_empty() { fault.name } else { "{fault.name} ({answers.join(", ")})" }
 }
 

@@ -2,10 +2,12 @@ import ./deck
 import ./printing
 import ./rehearsal
 import ./samples { model }
+import ./ways { list_ways }
 
 fn report_on(device: Model) -> Text {
   models = [device]
-  text(models, rehearsal.walk_every_fault(printing.deck_text(deck.for_models(models)), models))
+  all_ways = list_ways(models)
+  text(rehearsal.walk_every_way(printing.deck_text(deck.for_models(all_ways)), all_ways))
 }
 
 test "a fault has a row for each path, with the answers in the order asked and the yes first" {

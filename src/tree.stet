@@ -1,7 +1,7 @@
 // Arranges one model's questions in a tree, with the easy ones first.
 import ./choice
 import ./models { Check, Ending, Model, Signs }
-import ./ways { Way, are_ways_of, is_way_of, ways_in }
+import ./ways { ModelWays, Way, are_ways_of, is_way_of }
 import ./rules {
   alike_below, answer_alike, are_available, can_show, due_ending, is_easiest_first,
   needs_difficulty, never_repeats,
@@ -80,8 +80,8 @@ pub spec fn Tree.has_only_listed_paths(self, model: Model) -> Bool {
   if model.faults.size == 0 { return self == :end(:specialist) }
   every signs: Signs {
     any fault in model.faults {
-      any listed: Signs {
-        can_show(model.checks, fault, listed) and @share_a_path(signs, listed)
+      any shown: Signs {
+        can_show(model.checks, fault, shown) and @share_a_path(signs, shown)
       }
     }
   }
@@ -104,16 +104,15 @@ pub spec fn Tree.every_answer_matters(self) -> Bool {
   }
 }
 
-pub fn for_model(model: Model) -> Tree {
-  claim result.asks_fairly(model)
-  claim result.settles_faults(model)
-  claim result.has_only_listed_paths(model)
+pub fn for_model(listed: ModelWays) -> Tree {
+  claim result.asks_fairly(listed.model)
+  claim result.settles_faults(listed.model)
+  claim result.has_only_listed_paths(listed.model)
   claim result.every_answer_matters()
-  claim are_available(model.checks, result.checks())
+  claim are_available(listed.model.checks, result.checks())
 
-  ways = ways_in(model)
-  tree = grow(model.checks, ways)
-  proof ways_stand_for_callers(tree, model, ways)
+  tree = grow(listed.model.checks, listed.ways)
+  proof ways_stand_for_callers(tree, listed.model, listed.ways)
   tree
 }
 
@@ -241,11 +240,11 @@ pub proof fn endings_are_due(tree: Tree, model: Model) {
   claim tree.has_only_due_endings(model)
 
   prove every signs: Signs {
-    every listed: Signs {
-      if tree.share_a_path(signs, listed) { tree.ending(signs) == tree.ending(listed) }
+    every shown: Signs {
+      if tree.share_a_path(signs, shown) { tree.ending(signs) == tree.ending(shown) }
     }
   } by {
-    one_path_has_one_ending(tree, signs, listed)
+    one_path_has_one_ending(tree, signs, shown)
   }
 }
 

@@ -11,7 +11,11 @@ fn Tree.outline(self) -> Text {
   }
 }
 
-fn outline(checks: Str, faults: Str) -> Text { for_model(model(checks, faults)).outline() }
+fn tree_for(device: Model) -> Tree { for_model(ModelWays(device)) }
+
+fn ways_in(device: Model) -> List<Way> { ModelWays(device).ways }
+
+fn outline(checks: Str, faults: Str) -> Text { tree_for(model(checks, faults)).outline() }
 
 test "two easy questions are preferred to an awkward one" {
   expect outline("h5 a1 b1", "hab:x a:y b:y") == "a(b(x, y), y)"
@@ -61,19 +65,19 @@ test "any caller gets the model's own checks, once each and easiest first" (
   answers: [Bool; 5],
 ) {
   device = sketch.model()
-  (checks, _) = for_model(device).call(signs_of(answers))
+  (checks, _) = tree_for(device).call(signs_of(answers))
   expect checks.all(check => device.checks.has(check))
   expect Set.of(checks.map(check => check.question)).size == checks.size
   expect checks.map(check => check.difficulty).is_sorted()
 }
 
 test "every way reaches its ending" (sketch: Sketch) {
-  tree = for_model(sketch.model())
+  tree = tree_for(sketch.model())
   for way in ways_in(sketch.model()) { expect tree.call(way.signs).1 == way.ending }
 }
 
 fn total_questions(device: Model) -> Int {
-  tree = for_model(device)
+  tree = tree_for(device)
   ways_in(device).sum(way => tree.call(way.signs).0.size)
 }
 
@@ -179,7 +183,7 @@ test "on both sides of 12 faults, the tree is the plain version's" (seed: u64) {
   checks = "abcdef".char_list().map(letter => "{letter}{1 + rng.below(5) / 4}")
   faults = List.filled_by(count, _ => "{in_binary(rng.below(64), "abcdef")}:{rng.below(5)}")
   device = model(checks.join(" "), faults.join(" "))
-  expect for_model(device).outline() == plain_tree(device.checks, ways_in(device)).outline()
+  expect tree_for(device).outline() == plain_tree(device.checks, ways_in(device)).outline()
 }
 
 test "on both sides of 12 ways, the tree is the plain version's" (seed: u64) {
@@ -193,5 +197,5 @@ test "on both sides of 12 ways, the tree is the plain version's" (seed: u64) {
   })
 
   device = model(checks.join(" "), faults.join(" "))
-  expect for_model(device).outline() == plain_tree(device.checks, ways_in(device)).outline()
+  expect tree_for(device).outline() == plain_tree(device.checks, ways_in(device)).outline()
 }

@@ -27,8 +27,26 @@ pub spec fn are_ways_of(model: Model, ways: [Way]) -> Bool {
   }
 }
 
-// Returns each way of each fault, in the faults' order.
-pub fn ways_in(model: Model) -> List<Way> {
+// A model, with each way of each of its faults in the faults' order. They're listed once, for the
+// tree, the rehearsal and the report to share.
+pub type ModelWays { pub readonly model: read Model, pub readonly ways: List<Way> }
+  claim are_ways_of(@model, @ways)
+
+pub fn ModelWays.new(model: Model) -> ModelWays {
+  claim identical(result.model, model)
+
+  ModelWays { model, ways: ways_in(model) }
+}
+
+pub spec fn models_of(all_ways: [ModelWays]) -> [Model] { all_ways.map(listed => listed.model) }
+
+pub fn list_ways(models: [Model]) -> List<ModelWays> {
+  claim identical(models_of(result), models)
+
+  models.map(model => ModelWays.new(model))
+}
+
+fn ways_in(model: Model) -> List<Way> {
   claim are_ways_of(model, result)
   claim every way in result {
     (way.look_alike is not none) == has_look_alike(model, way.fault, way.signs)

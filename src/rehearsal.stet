@@ -52,7 +52,16 @@ pub fn walk_every_way(deck: Str, all_ways: [ModelWays]) -> List<Rehearsal> {
   for at, judge in judges { judge.check_calls(calls[at]) }
 
   var rehearsals = List<Rehearsal>()
-  for at, own_calls in take calls { rehearsals.push(Rehearsal.new(all_ways[at], own_calls)) }
+  spec reported = calls
+  for at, own_calls in take calls {
+    invariant rehearsals.size == at
+    invariant every done, rehearsal in rehearsals {
+      rehearsal.records(all_ways[done].model, callers[done], reported[done])
+    }
+
+    rehearsals.push(Rehearsal.new(all_ways[at], own_calls))
+  }
+
   rehearsals
 }
 
@@ -66,6 +75,10 @@ spec fn Rehearsal.records(self, model: Model, group: Callers, calls: [Call]) -> 
 
 fn Rehearsal.new(listed: ModelWays, take calls: List<Call>) -> Rehearsal {
   require calls.size == listed.ways.size
+  claim identical(result.model, listed.model) and result.walks.size == listed.ways.size
+  claim every at, walk in result.walks {
+    identical(walk.way, listed.ways[at]) and identical(walk.call, (old calls)[at])
+  }
 
   var walks = List<Walk>()
   for at, call in take calls { walks.push(Walk { way: listed.ways[at], call }) }

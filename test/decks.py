@@ -1,4 +1,4 @@
-#!/usr/bin/env python3
+#!/usr/bin/env -S python3 -B
 """Runs the built program on the example and on large tables, and judges each saved deck by the
 spec's words, using nothing but the table and the old reader."""
 
@@ -8,58 +8,12 @@ import os
 import random
 import re
 import subprocess
-import sys
 import time
 from collections import Counter, defaultdict
 from pathlib import Path
 
-ROOT = Path(__file__).resolve().parent.parent
-sys.dont_write_bytecode = True
-sys.path.insert(0, str(ROOT / "legacy"))
-import cards
-
-
-def make_table(signs_by_fault, check_count, model_count, levels, rng):
-    names = [str(number) for number in range(check_count)]
-    return {
-        "checks": [
-            {"name": name, "question": f"Is sign № {name} there?", "difficulty": rng.randrange(levels)}
-            for name in names
-        ],
-        "models": [
-            {"name": f"Model {number}", "checks": [name for name in names if number == 0 or rng.random() < 0.7]}
-            for number in range(model_count)
-        ],
-        "faults": [
-            {
-                "name": f"Fault {number}",
-                "signs": [str(sign) for sign in signs],
-                "remedy": f"Remedy {rng.randrange(len(signs_by_fault))}.",
-            }
-            for number, signs in enumerate(signs_by_fault)
-        ],
-    }
-
-
-def add_sometimes(table, count, rng):
-    """Makes up to this many of each fault's signs show only sometimes."""
-    for fault in table["faults"]:
-        fault["sometimes"] = rng.sample(fault["signs"], min(count, len(fault["signs"])))
-        fault["signs"] = [sign for sign in fault["signs"] if sign not in fault["sometimes"]]
-    return table
-
-
-def add_wording(table, rng):
-    """Rewords about half of each model's checks. Many get words that are also another check's, on
-    another model or in the table."""
-    pool = [check["question"] for check in table["checks"]] + ["Any hum?", "Any hiss?", "Any click?"]
-    usual = {check["name"]: check["question"] for check in table["checks"]}
-    for model in table["models"]:
-        reworded = [name for name in model["checks"] if rng.random() < 0.5]
-        kept = {usual[name] for name in model["checks"] if name not in reworded}
-        free = [question for question in pool if question not in kept]
-        model["wording"] = dict(zip(reworded, rng.sample(free, len(reworded))))
-    return table
+from project import ROOT, cards
+from tables import add_sometimes, add_wording, largest_table, make_table
 
 
 def build(name, table):
@@ -236,8 +190,8 @@ for fault_count in range(2, 14):
 
 # The largest table that README.md names, with few signs and with nearly all. Both make long paths.
 for name, sign_count, levels in [("many ways", 7, 5), ("many ways and signs", 80, 1)]:
-    large = make_table([rng.sample(range(80), sign_count) for _ in range(300)], 80, 1, levels, rng)
-    judge(large, build(name, add_sometimes(large, 6, rng)))
+    large = largest_table(sign_count, levels, rng)
+    judge(large, build(name, large))
 
 # Wording changes only the words, on both sides of 12 ways. With few checks and remedies, models often
 # end in the same words for different checks.

@@ -1,4 +1,4 @@
-#!/usr/bin/env python3
+#!/usr/bin/env -S python3 -B
 """Gives the built program decks that were edited at random, as DECK. Each has to be replaced if it
 has the title and the old reader can read it, and otherwise kept."""
 
@@ -10,10 +10,7 @@ import sys
 from collections import Counter
 from pathlib import Path
 
-ROOT = Path(__file__).resolve().parent.parent
-sys.dont_write_bytecode = True
-sys.path.insert(0, str(ROOT / "legacy"))
-import cards
+from project import ROOT, cards
 
 TABLE = ROOT / "examples/faults.json"
 NEW = (ROOT / "examples/deck.txt").read_bytes()

@@ -1,4 +1,4 @@
-#!/usr/bin/env python3
+#!/usr/bin/env -S python3 -B
 """Kills the old reader's process while it's at work for the built program."""
 
 import json
@@ -10,23 +10,13 @@ import sys
 import time
 from pathlib import Path
 
+from tables import largest_table
+
 DECK = Path("deck.txt")
 
 if not Path(f"/proc/self/task/{os.getpid()}/children").exists():
     Path(os.environ["SKIP_FILE"]).write_text("It finds the reader's process in Linux's /proc.")
     sys.exit()
-
-
-def large_table():
-    rng, names = random.Random(1), [str(number) for number in range(80)]
-    return {
-        "checks": [{"name": name, "question": f"Is sign {name} there?", "difficulty": 1} for name in names],
-        "models": [{"name": "Halo", "checks": names}],
-        "faults": [
-            {"name": f"Fault {number}", "signs": signs[6:], "sometimes": signs[:6], "remedy": f"Remedy {number}."}
-            for number, signs in enumerate(rng.sample(names, 80) for _ in range(300))
-        ],
-    }
 
 
 def last_descendant(pid):
@@ -48,7 +38,7 @@ def kill_in_first_call():
     with open("table.json", "w") as table:
         reader = last_descendant(run.pid)
         at_rest = cpu_seconds(reader)
-        json.dump(large_table(), table)
+        json.dump(largest_table(sign_count=80, levels=1, rng=random.Random(1)), table)
     while cpu_seconds(reader) < at_rest + 0.1:
         time.sleep(0.002)
     os.kill(reader, signal.SIGKILL)

@@ -3,9 +3,9 @@ import ./models { Check, Ending, Model, Signs }
 import ./rules {
   can_show, never_sounds_repeated, questions_are_distinct, remedies_are_distinct, words_of,
 }
+import ./sounds { sound_alike }
 import ./tree { Tree }
 import ./ways { ModelWays, models_of }
-import ./sounds { sound_alike }
 
 pub type Jump = card(Size) | end(Ending)
 

@@ -44,8 +44,8 @@ These are the rules that neither SPEC.md nor README.md gives.
   "Halo 2" and "halo2" do. Punctuation counts in a name.
 - Names, questions and remedies are one line each, with something visible in it and no space at
   either end.
-- A model's own question is compared with all the others that this model has, even if no path would
-  ask both. It isn't compared with a usual question that this model has reworded.
+- A model's own question is compared with each of the others that this model has, even if no path
+  would ask both. It may be the same as a usual question that this model lacks or has reworded.
 - A mistake in a `wording` shows the check's whole name, with no JSON escapes. A table that isn't
   JSON in UTF-8 at all is reported as that, with no name.
 
